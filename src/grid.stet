@@ -1,0 +1,119 @@
+// The site's table of density by pressure and temperature, and the cells between its entries.
+import ./units { Density, Point, Region, TablePressure, TableTemperature }
+
+pub data Entry { pressure: TablePressure, temperature: TableTemperature, density: Density }
+
+pub fn Entry.point(self) -> Point { Point(@pressure, @temperature) }
+
+// There's a row of densities for each pressure, and a column for each temperature.
+pub type Grid {
+  pub readonly pressures: List<TablePressure>,
+  pub readonly temperatures: List<TableTemperature>,
+  pub readonly rows: List<List<Density>>,
+}
+  where pressures.size >= 2 and temperatures.size >= 2,
+    every i in 1..pressures.size { pressures[i - 1] < pressures[i] },
+    every i in 1..temperatures.size { temperatures[i - 1] < temperatures[i] },
+    rows.size == pressures.size and every row in rows { row.size == temperatures.size }
+
+pub type GridProblem = too_small | repeated(Point) | missing(Point)
+
+pub GridProblem is Shown {
+  fn text(self) -> Text {
+    match self {
+      :too_small => "the table needs at least two pressures and two temperatures"
+      :repeated(point) => "the table has two entries for {point}"
+      :missing(point) => "the table has no entry for {point}"
+    }
+  }
+}
+
+// Takes one entry for each pair of a pressure and a temperature, in any order.
+pub fn Grid.new(entries: [Entry]) -> Grid {
+  var densities = Map<Point, Density>()
+  for entry in entries {
+    if densities.has(entry.point()) { fail GridProblem.repeated(entry.point()) }
+    densities[entry.point()] = entry.density
+  }
+
+  pressures = Set.of(entries.map(entry => entry.pressure)).keys().sorted()
+  temperatures = Set.of(entries.map(entry => entry.temperature)).keys().sorted()
+  if pressures.size < 2 or temperatures.size < 2 { fail GridProblem.too_small }
+
+  rows = pressures.map(pressure => temperatures.map(temperature => {
+    point = Point(pressure, temperature)
+    densities.get(point) else fail GridProblem.missing(point)
+  }))
+
+  Grid { pressures, temperatures, rows }
+}
+
+// A cell is named by its entry with the lowest pressure and temperature.
+pub data CellId { row: Size, column: Size }
+
+// The space between four neighboring entries.
+pub data Cell {
+  id: CellId,
+  low: TablePressure,
+  high: TablePressure,
+  cold: TableTemperature,
+  hot: TableTemperature,
+  densities: [Density; 4],  // These are in the order of `corners`.
+} where low < high and cold < hot
+
+pub fn Cell.region(self) -> Region { Region { low: @low, high: @high, cold: @cold, hot: @hot } }
+
+pub fn Cell.corners(self) -> [Entry; 4] {
+  [
+    Entry { pressure: @low, temperature: @cold, density: @densities[0] },
+    Entry { pressure: @low, temperature: @hot, density: @densities[1] },
+    Entry { pressure: @high, temperature: @cold, density: @densities[2] },
+    Entry { pressure: @high, temperature: @hot, density: @densities[3] },
+  ]
+}
+
+pub fn Grid.region(self) -> Region {
+  Region {
+    low: @pressures[0],
+    high: @pressures[@pressures.size - 1],
+    cold: @temperatures[0],
+    hot: @temperatures[@temperatures.size - 1],
+  }
+}
+
+pub fn Grid.cell(self, id: CellId) -> Cell {
+  require id.row < @pressures.size - 1 and id.column < @temperatures.size - 1
+
+  // Each corner is one of the table's entries, with its own pressure and temperature.
+  claim every i in 0..4 {
+    result.corners()[i].pressure == @pressures[id.row + i / 2]
+      and result.corners()[i].temperature == @temperatures[id.column + i % 2]
+      and result.corners()[i].density == @rows[id.row + i / 2][id.column + i % 2]
+  }
+
+  CellId { row, column } = id
+  lower = @rows[row]
+  upper = @rows[row + 1]
+  Cell {
+    id,
+    low: @pressures[row],
+    high: @pressures[row + 1],
+    cold: @temperatures[column],
+    hot: @temperatures[column + 1],
+    densities: [lower[column], lower[column + 1], upper[column], upper[column + 1]],
+  }
+}
+
+// A point on the line between two cells belongs to the higher or hotter one.
+pub fn Grid.cell_at(self, point: Point) -> Cell? {
+  claim (result is not none) == @region().holds(point)
+  claim if result is some(cell) { cell.region().holds(point) and cell == @cell(cell.id) }
+
+  if not @region().holds(point) { return none }
+
+  // Only the inner lines divide one cell from another.
+  row = @pressures[1..@pressures.size - 1].partition_point(line => line <= point.pressure)
+  column =
+    @temperatures[1..@temperatures.size - 1].partition_point(line => line <= point.temperature)
+  @cell(CellId { row, column })
+}
