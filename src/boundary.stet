@@ -1,0 +1,155 @@
+// The curve that divides liquid from gas. It runs straight from each of its points to the next, and
+// ends at the critical point.
+import ./units { Point, Region, TablePressure, TableTemperature, Temperature }
+
+pub data CurvePoint { temperature: TableTemperature, pressure: TablePressure }
+
+fn rises(from: CurvePoint, to: CurvePoint) -> Bool {
+  from.temperature < to.temperature and from.pressure < to.pressure
+}
+
+pub type Boundary { pub readonly points: List<CurvePoint> }
+  where points.size >= 2, every i in 1..points.size { rises(points[i - 1], points[i]) }
+
+// Carbon dioxide's critical temperature is 30.98 °C. This allows for a source that rounds it down.
+const least_critical_temperature: Temperature = 30.9
+
+pub type CurveProblem = too_short | falls(CurvePoint) | starts_late | ends_early
+
+pub CurveProblem is Shown {
+  fn text(self) -> Text {
+    match self {
+      :too_short => "the curve needs at least two points"
+      :falls(point) => "pressure and temperature don't both rise at {point.temperature} °C"
+      :starts_late => "the curve starts above the table's lowest temperature"
+      :ends_early => "the curve stops short of the critical point, at 30.98 °C"
+    }
+  }
+}
+
+// Takes the points in any order. The curve has to span the table, or end at the critical point,
+// since the cells beyond a curve that was cut short would look safe to blend.
+pub fn Boundary.new(unsorted: [CurvePoint], covering: Region) -> Boundary {
+  points = unsorted.sorted_by(point => point.temperature)
+  if points.size < 2 { fail CurveProblem.too_short }
+  for i in 1..points.size {
+    if not rises(points[i - 1], points[i]) { fail CurveProblem.falls(points[i]) }
+  }
+
+  boundary = Boundary { points }
+  if boundary.points[0].temperature > covering.cold { fail CurveProblem.starts_late }
+  if boundary.end().temperature < min(covering.hot, least_critical_temperature) {
+    fail CurveProblem.ends_early
+  }
+
+  boundary
+}
+
+fn Boundary.end(self) -> CurvePoint { @points[@points.size - 1] }
+
+// Positive if the point is above the line through `from` and `to`, and zero if it's on it.
+fn height_above_line(point: Point, from: CurvePoint, to: CurvePoint) -> i128 {
+  run = to.temperature.units - from.temperature.units
+  rise = to.pressure.units - from.pressure.units
+  up = i128(point.pressure.units) - from.pressure.units
+  across = i128(point.temperature.units) - from.temperature.units
+  up * run - across * rise
+}
+
+// The number of the curve's points that are no hotter than this.
+fn Boundary.points_up_to(self, temperature: Temperature) -> Int {
+  @points.partition_point(point => point.temperature <= temperature)
+}
+
+// Positive above the curve, zero on it and negative below. Only the sign means anything, since it's
+// worked out without dividing, to be exact. Beyond each of its ends, the curve counts as level.
+fn Boundary.height_above(self, point: Point) -> i128 {
+  next = @points_up_to(point.temperature)
+  if next == 0 {
+    return i128(point.pressure.units) - @points[0].pressure.units
+  }
+
+  if next == @points.size { return i128(point.pressure.units) - @end().pressure.units }
+  height_above_line(point, @points[next - 1], @points[next])
+}
+
+// A saturated point is right on the curve, so it could be liquid or gas.
+pub type Phase = liquid | gas | saturated | supercritical
+
+pub fn Boundary.phase(self, point: Point) -> Phase {
+  height = @height_above(point)
+  if height < 0 { return :gas }
+  if point.temperature > @end().temperature { return :supercritical }
+  if height == 0 { :saturated } else { :liquid }
+}
+
+// Whether the curve meets the region, if only at an edge or a corner.
+pub fn Boundary.touches(self, region: Region) -> Bool {
+  // The curve rises, so these two corners are the farthest toward liquid and toward gas.
+  region.cold <= @end().temperature
+    and @height_above(Point(region.high, region.cold)) >= 0
+    and @height_above(Point(region.low, region.hot)) <= 0
+}
+
+// A region that the curve doesn't touch never holds both liquid and gas, or a saturated point.
+pub proof fn untouched_is_unmixed(boundary: Boundary, region: Region, a: Point, b: Point) {
+  require not boundary.touches(region) and region.holds(a) and region.holds(b)
+
+  claim not (boundary.phase(a) is :liquid and boundary.phase(b) is :gas)
+  claim boundary.phase(a) is not :saturated
+
+  stays_above(boundary, a, Point(region.high, region.cold))
+  stays_above(boundary, Point(region.low, region.hot), a)
+  stays_above(boundary, Point(region.low, region.hot), b)
+}
+
+// Cooling a point or compressing it never takes it below the curve.
+pub proof fn stays_above(boundary: Boundary, from: Point, to: Point) {
+  require to.pressure >= from.pressure and to.temperature <= from.temperature
+
+  claim if boundary.height_above(from) >= 0 { boundary.height_above(to) >= 0 }
+  claim if boundary.height_above(from) > 0 { boundary.height_above(to) > 0 }
+
+  points = boundary.points
+  colder = boundary.points_up_to(to.temperature)
+  hotter = boundary.points_up_to(from.temperature)
+  if colder < hotter {
+    // The pressure of one of the curve's points lies between the two.
+    points_rise(boundary, colder, hotter - 1)
+    is_between_neighbors(boundary, from)
+    is_between_neighbors(boundary, to)
+  } else if hotter < colder {
+    points_rise(boundary, hotter, colder - 1)  // This can't happen.
+  } else if 0 < colder < points.size {
+    stays_above_line(from, to, points[colder - 1], points[colder])
+  }
+}
+
+proof fn points_rise(boundary: Boundary, first: Int, last: Int) {
+  require 0 <= first <= last < boundary.points.size
+
+  claim first == last or rises(boundary.points[first], boundary.points[last])
+
+  if first < last { points_rise(boundary, first, last - 1) }
+}
+
+// The curve's pressure is between those of its points on either side.
+proof fn is_between_neighbors(boundary: Boundary, point: Point) {
+  spec next = boundary.points_up_to(point.temperature)
+  spec height = boundary.height_above(point)
+  claim if next > 0 and height >= 0 { point.pressure >= boundary.points[next - 1].pressure }
+  claim if next > 0 and height > 0 { point.pressure > boundary.points[next - 1].pressure }
+  claim if next < boundary.points.size and height <= 0 {
+    point.pressure <= boundary.points[next].pressure
+  }
+
+  claim if next < boundary.points.size and height < 0 {
+    point.pressure < boundary.points[next].pressure
+  }
+}
+
+proof fn stays_above_line(from: Point, to: Point, start: CurvePoint, end: CurvePoint) {
+  require rises(start, end) and to.pressure >= from.pressure and to.temperature <= from.temperature
+
+  claim height_above_line(to, start, end) >= height_above_line(from, start, end)
+}

@@ -1,0 +1,55 @@
+const table_region = Region { low: 3000, high: 9000, cold: 0, hot: 50 }
+
+const points: List<CurvePoint> = [
+  CurvePoint { temperature: 0, pressure: 3500 },
+  CurvePoint { temperature: 20, pressure: 5700 },
+  CurvePoint { temperature: 31, pressure: 7400 },
+]
+
+fn curve() -> Boundary { Boundary(points.reversed(), table_region) }
+
+test "liquid is above the curve, and gas below" {
+  expect curve().phase(Point(4600.1, 10)) == :liquid
+  expect curve().phase(Point(4600, 10)) == :saturated
+  expect curve().phase(Point(4599.9, 10)) == :gas
+
+  // Here the curve is at 5854.54… kPa, which isn't rounded.
+  expect curve().phase(Point(5854.6, 21)) == :liquid
+  expect curve().phase(Point(5854.5, 21)) == :gas
+}
+
+test "there's no liquid past the critical point" {
+  expect curve().phase(Point(8000, 31)) == :liquid
+  expect curve().phase(Point(7400, 31)) == :saturated
+  expect curve().phase(Point(7400, 31.01)) == :supercritical
+  expect curve().phase(Point(7399.9, 31.01)) == :gas
+}
+
+test "the curve touches a region that it meets at just a corner" {
+  expect curve().touches(Region { low: 4600, high: 5000, cold: 5, hot: 10 })
+  expect not curve().touches(Region { low: 4600.1, high: 5000, cold: 5, hot: 10 })
+  expect curve().touches(Region { low: 4000, high: 4600, cold: 10, hot: 15 })
+  expect not curve().touches(Region { low: 4000, high: 4599.9, cold: 10, hot: 15 })
+}
+
+test "the curve touches nothing past the critical point" {
+  expect curve().touches(Region { low: 7000, high: 8000, cold: 31, hot: 35 })
+  expect not curve().touches(Region { low: 7000, high: 8000, cold: 31.01, hot: 35 })
+  expect not curve().touches(Region { low: 7400.1, high: 8000, cold: 30, hot: 35 })
+}
+
+test "a curve has to rise" {
+  extra = each(
+    CurvePoint { temperature: 20, pressure: 5800 },
+    CurvePoint { temperature: 21, pressure: 5700 },
+    CurvePoint { temperature: 21, pressure: 5600 },
+  )
+  expect Boundary(points + [extra], table_region) fails CurveProblem.falls(_)
+}
+
+test "a curve that's cut short is refused, unless the table stops there too" {
+  expect Boundary([], table_region) fails :too_short
+  expect Boundary(points[1..], table_region) fails :starts_late
+  expect Boundary(points[..2], table_region) fails :ends_early
+  expect Boundary(points[..2], Region { ..table_region, hot: 20 }).points.size == 2
+}
