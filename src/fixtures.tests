@@ -1,0 +1,34 @@
+// A small table and curve, with round numbers, for answers that can be worked out by hand.
+//
+//   8000 kPa   960  900  830  280       The curve passes through 3500 kPa at 0 °C, 4600 kPa at
+//   6000 kPa   940  880  780  150       10 °C and 5700 kPa at 20 °C, and ends at 7400 kPa and 31 °C.
+//   5000 kPa   930  860  140  110
+//   4000 kPa   920  110  100   80
+//                0   10   20   40 °C
+import ./boundary { Boundary, CurvePoint }
+import ./grid { Entry, Grid }
+import ./lookup { Lookup, Tolerance }
+import ./units { Density, TablePressure, TableTemperature }
+
+const pressures: [TablePressure; 4] = [8000, 6000, 5000, 4000]
+const temperatures: [TableTemperature; 4] = [0, 10, 20, 40]
+
+const densities: [Density; 16] = [
+  960, 900, 830, 280, 940, 880, 780, 150, 930, 860, 140, 110, 920, 110, 100, 80,
+]
+
+pub const entries: List<Entry> = List.filled_by(16, i => {
+  Entry { pressure: pressures[i / 4], temperature: temperatures[i % 4], density: densities[i] }
+})
+
+pub const curve: List<CurvePoint> = [
+  CurvePoint { temperature: 0, pressure: 3500 },
+  CurvePoint { temperature: 20, pressure: 5700 },
+  CurvePoint { temperature: 31, pressure: 7400 },
+]
+
+pub fn small_lookup() -> Lookup {
+  grid = Grid(entries)
+  tolerance = Tolerance { pressure: 25, temperature: 0.25 }
+  Lookup { grid, boundary: Boundary(curve, grid.region()), tolerance }
+}

@@ -1,0 +1,125 @@
+// The new density lookup, which keeps to one side of the boundary.
+import arrays
+import ./blend { Chosen, all_corners }
+import ./boundary { Boundary, Phase }
+import ./grid { Cell, Grid }
+import ./units { Density, Point, Region, TablePressure, TableTemperature }
+
+pub type TemperatureTolerance = TableTemperature where it >= 0
+
+// How far a gauge may be off, either way.
+pub data Tolerance { pressure: TablePressure, temperature: TemperatureTolerance }
+
+fn Tolerance.around(self, point: Point) -> Region {
+  Region {
+    low: point.pressure - @pressure,
+    high: point.pressure + @pressure,
+    cold: point.temperature - @temperature,
+    hot: point.temperature + @temperature,
+  }
+}
+
+pub data Lookup { grid: Grid, boundary: Boundary, tolerance: Tolerance }
+
+pub type Outcome = converted(Cell, Density) | uncertain(Cell) | outside
+
+pub fn Lookup.convert(self, point: Point) -> Outcome {
+  claim (result is :outside) == not @grid.region().holds(point)
+
+  // A density is always a blend of the sources in the reading's own cell.
+  claim if result is :converted(cell, density) {
+    @grid.cell_at(point) == cell
+      and @sources(cell, point) is some(chosen)
+      and density == blend.blend(cell, point, chosen)
+  }
+
+  // Cells that the boundary doesn't touch give exactly the old result.
+  claim if @grid.cell_at(point) is some(cell) and not @is_touched(cell) {
+    result is :converted(_, density) and density.units == blend.old_result(cell, point)
+  }
+
+  claim (result is :uncertain(_))
+    == (@grid.cell_at(point) is some(cell) and @is_touched(cell) and @is_too_close(point))
+
+  cell = @grid.cell_at(point) else return :outside
+  chosen = @sources(cell, point) else return :uncertain(cell)
+  :converted(cell, blend.blend(cell, point, chosen))
+}
+
+pub fn Lookup.is_touched(self, cell: Cell) -> Bool { @boundary.touches(cell.region()) }
+
+// This is only asked in a touched cell. A supercritical reading there is beside the critical point,
+// where density changes fastest and the curve no longer says which entries are like it.
+fn Lookup.is_too_close(self, point: Point) -> Bool {
+  @boundary.touches(@tolerance.around(point)) or @boundary.phase(point) is :supercritical
+}
+
+fn Lookup.corner_phase(self, cell: Cell, corner: Int) -> Phase {
+  @boundary.phase(cell.corners()[corner].point())
+}
+
+// Chooses the entries that a reading's density comes from, or none if it's too close to call.
+fn Lookup.sources(self, cell: Cell, point: Point) -> Chosen? {
+  require cell.region().holds(point)
+
+  // Liquid and gas entries are never used together.
+  claim if result is some(chosen) {
+    not ((any i in 0..4 { chosen[i] and @corner_phase(cell, i) is :liquid })
+      and (any i in 0..4 { chosen[i] and @corner_phase(cell, i) is :gas }))
+  }
+
+  // No entry is from the wrong side, or right on the curve.
+  claim if result is some(chosen) {
+    every i in 0..4 {
+      if chosen[i] { not clashes(@boundary.phase(point), @corner_phase(cell, i)) }
+    }
+  }
+
+  // There's always an entry on the right side to use.
+  claim if result is some(chosen) { blend.weights(cell, point, chosen).any(weight => weight > 0) }
+
+  if not @is_touched(cell) {
+    prove every a: Point, b: Point {
+      if cell.region().holds(a) and cell.region().holds(b) {
+        not clashes(@boundary.phase(a), @boundary.phase(b))
+      }
+    } by {
+      boundary.untouched_is_unmixed(@boundary, cell.region(), a, b)
+      boundary.untouched_is_unmixed(@boundary, cell.region(), b, a)
+    }
+
+    return all_corners
+  }
+
+  if @is_too_close(point) { return none }
+
+  proof boundary.untouched_is_unmixed(@boundary, @tolerance.around(point), point, point)
+  proof has_a_like_corner(self, cell, point)
+  phase = @boundary.phase(point)
+  arrays.map([0, 1, 2, 3], corner => @corner_phase(cell, corner) == phase)
+}
+
+spec fn clashes(reading: Phase, entry: Phase) -> Bool {
+  (reading, entry) is (:liquid, :gas) | (:gas, :liquid) | (_, :saturated)
+}
+
+// Of the corners that have any weight, the one farthest toward liquid is liquid if the point is,
+// and likewise for gas.
+proof fn has_a_like_corner(lookup: Lookup, cell: Cell, point: Point) {
+  require cell.region().holds(point) and lookup.boundary.phase(point) is :liquid | :gas
+
+  claim any i in 0..4 {
+    lookup.corner_phase(cell, i) == lookup.boundary.phase(point)
+      and blend.weights(cell, point, all_corners)[i] > 0
+  }
+
+  if lookup.boundary.phase(point) is :liquid {
+    row = if point.pressure == cell.low { 0 } else { 1 }
+    column = if point.temperature == cell.hot { 1 } else { 0 }
+    boundary.stays_above(lookup.boundary, point, cell.corners()[2 * row + column].point())
+  } else {
+    row = if point.pressure == cell.high { 1 } else { 0 }
+    column = if point.temperature == cell.cold { 0 } else { 1 }
+    boundary.stays_above(lookup.boundary, cell.corners()[2 * row + column].point(), point)
+  }
+}

@@ -1,0 +1,197 @@
+import random
+import ./boundary { CurvePoint }
+import ./fixtures { small_lookup }
+import ./grid { Entry }
+import ./old_lookup { OldTable }
+import ./units { Pressure, Temperature, Thousandths }
+
+fn Outcome.summary(self) -> Text {
+  match self {
+    :converted(_, density) => "{density}"
+    :uncertain(_) => "uncertain"
+    :outside => "outside"
+  }
+}
+
+fn at(pressure: Pressure, temperature: Temperature) -> Text {
+  small_lookup().convert(Point(pressure, temperature)).summary()
+}
+
+test "a reading uses the entries on its own side" {
+  expect at(5500, 5) == "902.500"   // All four are liquid.
+  expect at(5500, 15) == "840.000"  // 860, 880 and 780, without 140
+  expect at(4500, 15) == "116.667"  // 110, 100 and 140, without 860
+  expect at(4900, 11) == "860.000"
+  expect at(5100, 19) == "140.000"
+  expect at(3999.9, 15) == "outside"
+}
+
+// At 15 °C the curve is at 5150 kPa, and it rises by 27.5 kPa in 0.25 °C.
+test "a reading is uncertain as far as the two tolerances reach together" {
+  expect at(each(5097.5, 5150, 5202.5), 15) == "uncertain"
+  expect at(5097.4, 15) == "140.000"
+  expect at(5202.6, 15) == "849.892"
+}
+
+test "an untouched cell gives the old result, however close the curve is" {
+  wide = Lookup { ..small_lookup(), tolerance: Tolerance { pressure: 2000, temperature: 10 } }
+  expect wide.convert(Point(5500, 5)).summary() == "902.500"
+  expect wide.convert(Point(5500, 15)).summary() == "uncertain"
+}
+
+test "in the critical point's cell, liquid and gas keep apart, and the rest is uncertain" {
+  expect at(7000, 22) == "805.000"
+  expect at(6500, 35) == "150.000"
+  expect at(7900, 35) == "uncertain"
+}
+
+test "a failed gauge's reading is outside the table" {
+  extreme = each(Int.min_value(), Int.max_value())
+  expect at(Pressure.units(extreme), 15) == "outside"
+  expect at(5000, Temperature.units(extreme)) == "outside"
+}
+
+// Rising numbers that start at 0.
+fn random_axis(edit rng: random.Rng, max_step: Int) -> List<Int> {
+  var axis: List<Int> = [0]
+  for i in 0..rng.between(1, 4) { axis.push(axis[i] + rng.between(1, max_step)) }
+  axis
+}
+
+// A table and a curve in plain units, for a model that shares no code with the lookup.
+data World {
+  pressures: List<Int>,
+  temperatures: List<Int>,
+  densities: Map<(Int, Int), Int>,
+  curve: List<(Int, Int)>,
+  tolerance: (Int, Int),
+}
+
+// With small steps, the curve often passes exactly through an entry or a reading. Temperatures
+// start at 31 °C, so that the curve may end anywhere.
+fn World.new(edit rng: random.Rng, pressure_step: Int, temperature_step: Int) -> World {
+  pressures = random_axis(edit rng, pressure_step)
+  temperatures = random_axis(edit rng, temperature_step).map(t => t + 3100)
+  var densities = Map<(Int, Int), Int>(), curve = List<(Int, Int)>()
+  for p in pressures {
+    for t in temperatures { densities[(p, t)] = rng.between(0, 2_000_000) }
+  }
+
+  var height = rng.below(pressure_step)
+  for t in random_axis(edit rng, temperature_step) {
+    curve.push((height, t + 3100))
+    height += rng.between(1, pressure_step)
+  }
+
+  tolerance = (rng.below(pressure_step / 2), rng.below(temperature_step / 2))
+  World { pressures, temperatures, densities, curve, tolerance }
+}
+
+fn World.lookup(self) -> Lookup {
+  grid = Grid(@densities.map(((p, t), density) => Entry {
+    pressure: Pressure.units(p),
+    temperature: Temperature.units(t),
+    density: Thousandths.units(density),
+  }))
+
+  curve = @curve.map(((p, t)) => {
+    CurvePoint { pressure: Pressure.units(p), temperature: Temperature.units(t) }
+  })
+
+  (p, t) = @tolerance
+  tolerance = Tolerance { pressure: Pressure.units(p), temperature: Temperature.units(t) }
+  Lookup { grid, boundary: Boundary(curve, grid.region()), tolerance }
+}
+
+fn World.boiling_pressure(self, t: Int) -> F64? {
+  for i in 1..@curve.size {
+    (p0, t0) = @curve[i - 1]
+    (p1, t1) = @curve[i]
+    if t0 <= t <= t1 { return F64(p0) + F64((p1 - p0) * (t - t0)) / F64(t1 - t0) }
+  }
+
+  none
+}
+
+fn World.phase(self, p: Int, t: Int) -> Phase {
+  boiling = @boiling_pressure(t) else {
+    return if p < @curve[@curve.size - 1].0 { :gas } else { :supercritical }
+  }
+
+  if F64(p) > boiling { :liquid } else if F64(p) < boiling { :gas } else { :saturated }
+}
+
+// Clips each piece of the curve to the rectangle's temperatures.
+fn World.meets(self, low: Int, high: Int, cold: Int, hot: Int) -> Bool {
+  for i in 1..@curve.size {
+    from = max(cold, @curve[i - 1].1)
+    to = min(hot, @curve[i].1)
+    if from <= to and @boiling_pressure(from) is some(a) and @boiling_pressure(to) is some(b) {
+      if a <= F64(high) and b >= F64(low) { return true }
+    }
+  }
+
+  false
+}
+
+fn interval(axis: [Int], value: Int) -> (Int, Int)? {
+  for i in reverse 1..axis.size {
+    if axis[i - 1] <= value <= axis[i] { return (axis[i - 1], axis[i]) }
+  }
+
+  none
+}
+
+fn World.summary(self, p: Int, t: Int) -> Text {
+  (low, high) = interval(@pressures, p) else return "outside"
+  (cold, hot) = interval(@temperatures, t) else return "outside"
+  is_touched = @meets(low, high, cold, hot)
+  is_near = @meets(p - @tolerance.0, p + @tolerance.0, t - @tolerance.1, t + @tolerance.1)
+  if is_touched and (is_near or @phase(p, t) is :supercritical) { return "uncertain" }
+
+  var sum = 0, total = 0
+  for row in [low, high] {
+    for column in [cold, hot] {
+      if is_touched and @phase(row, column) != @phase(p, t) { continue }
+      weight = (high - low - (p - row).abs()) * (hot - cold - (t - column).abs())
+      sum += weight * @densities[(row, column)]
+      total += weight
+    }
+  }
+
+  "{Thousandths.units(sum).div(total, :half_up)}"
+}
+
+fn check_point(world: World, lookup: Lookup, old_table: OldTable, p: Int, t: Int) {
+  point = Point(Pressure.units(p), Temperature.units(t))
+  outcome = lookup.convert(point)
+  expect outcome.summary() == world.summary(p, t)
+
+  old_density = old_table.density_at(point)
+  expect (outcome is :outside) == (old_density is none)
+  if outcome is :converted(cell, density) and not lookup.is_touched(cell) {
+    expect old_density == density
+  }
+}
+
+test "every point of a tiny table agrees with the model, and with the C code" (seed: u64) {
+  var rng = random.new(seed)
+  world = World(edit rng, 4, 4)
+  lookup = world.lookup()
+  old_table = OldTable(lookup.grid)
+  for p in -1..=17 {
+    for t in 3099..=3117 { check_point(world, lookup, old_table, p, t) }
+  }
+}
+
+test "points of a table with huge cells agree with the model, and with the C code" (seed: u64) {
+  var rng = random.new(seed)
+  world = World(edit rng, 2_000_000, 24_000)
+  lookup = world.lookup()
+  old_table = OldTable(lookup.grid)
+  Region { low, high, cold, hot } = lookup.grid.region()
+  for _ in 0..100 {
+    p = rng.between(low.units, high.units)
+    check_point(world, lookup, old_table, p, rng.between(cold.units, hot.units))
+  }
+}
