@@ -1,8 +1,11 @@
 // The curve that divides liquid from gas. It runs straight from each of its points to the next, and
 // ends at the critical point.
+import csv
 import ./units { Point, Region, TablePressure, TableTemperature, Temperature }
 
 pub data CurvePoint { temperature: TableTemperature, pressure: TablePressure }
+
+pub CurvePoint is csv.Csv { temperature as "temperature_c", pressure as "pressure_kpa" }
 
 fn rises(from: CurvePoint, to: CurvePoint) -> Bool {
   from.temperature < to.temperature and from.pressure < to.pressure

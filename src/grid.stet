@@ -1,7 +1,12 @@
 // The site's table of density by pressure and temperature, and the cells between its entries.
+import csv
 import ./units { Density, Point, Region, TablePressure, TableTemperature }
 
 pub data Entry { pressure: TablePressure, temperature: TableTemperature, density: Density }
+
+pub Entry is csv.Csv {
+  pressure as "pressure_kpa", temperature as "temperature_c", density as "density_kg_m3"
+}
 
 pub fn Entry.point(self) -> Point { Point(@pressure, @temperature) }
 

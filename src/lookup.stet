@@ -3,9 +3,9 @@ import arrays
 import ./blend { Chosen, all_corners }
 import ./boundary { Boundary, Phase }
 import ./grid { Cell, Grid }
-import ./units { Density, Point, Region, TablePressure, TableTemperature }
+import ./units { Density, Point, Region, TablePressure, Temperature }
 
-pub type TemperatureTolerance = TableTemperature where it >= 0
+pub type TemperatureTolerance = Temperature where 0 <= it <= 1000
 
 // How far a gauge may be off, either way.
 pub data Tolerance { pressure: TablePressure, temperature: TemperatureTolerance }

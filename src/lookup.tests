@@ -3,7 +3,7 @@ import ./boundary { CurvePoint }
 import ./fixtures { small_lookup }
 import ./grid { Entry }
 import ./old_lookup { OldTable }
-import ./units { Pressure, Temperature, Thousandths }
+import ./units { Pressure, Thousandths }
 
 fn Outcome.summary(self) -> Text {
   match self {

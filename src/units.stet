@@ -11,6 +11,13 @@ pub type TablePressure = Pressure where 0 <= it <= 1_000_000
 pub type TableTemperature = Temperature where -273.15 <= it <= 1000
 pub type Density = Thousandths where 0 <= it <= 2000  // kg/m³
 
+pub type Volume = Thousandths where it >= 0  // m³, at the meter's pressure and temperature
+
+// Masses are exact, and are rounded only to be printed.
+pub type Milligrams = i128
+
+pub fn mass(volume: Volume, density: Density) -> Milligrams { i128(volume.units) * density.units }
+
 pub data Point { pressure: Pressure, temperature: Temperature }
 
 pub fn Point.new(pressure: Pressure, temperature: Temperature) -> Point {

@@ -1,0 +1,63 @@
+// Reads the three CSV files. A row that can't be read stops the run, so none is ever skipped.
+import cli
+import csv
+import io
+import ./boundary { Boundary, CurvePoint, CurveProblem }
+import ./grid { Entry, Grid, GridProblem }
+import ./lookup { Lookup, Tolerance }
+import ./reading { Reading }
+
+pub data BadInput { file: Text, problem: Text }
+
+pub fn read_lookup(table_file: cli.File, curve_file: cli.File, tolerance: Tolerance) -> Lookup {
+  grid = Grid(read_records<Entry>(table_file)) catch GridProblem(e) {
+    fail BadInput { file: table_file.text(), problem: "{e}" }
+  }
+
+  boundary = Boundary(read_records<CurvePoint>(curve_file), grid.region()) catch CurveProblem(e) {
+    fail BadInput { file: curve_file.text(), problem: "{e}" }
+  }
+
+  Lookup { grid, boundary, tolerance }
+}
+
+// Holds only one reading in memory at a time.
+pub fn each_reading<E>(file: cli.FileOrDash, handle: fn(Reading) fails E) {
+  each_record<Reading, E>(io.reader_or_stdin(file.path()), handle)
+}
+
+fn read_records<T: csv.Csv + Owned + Copy>(file: cli.File) -> List<T> {
+  var records = List<T>()
+  each_record(io.reader(file.path()), (record: T) => records.push(record))
+  records
+}
+
+fn each_record<T: csv.Csv + Owned, E>(take input: io.Reader, handle: fn(T) fails E) {
+  file = copy input.name
+  var rows = csv.named_line_reader(',')
+  loop {
+    line = input.read_line()
+    step = if line is some(bytes) { rows.add_line(bytes) } else { rows.end() }
+    match step {
+      :row => {
+        record = rows.decode<T>(csv.RecordOptions { trim_cells: true }) catch e {
+          fail BadInput { file, problem: "{e}" }
+        }
+
+        handle(record)
+      }
+      :invalid(kind) => fail BadInput {
+        file,
+        problem: "line {rows.error_line()}: {kind.message()}",
+      }
+      :need_input => if line is none { break }
+    }
+  }
+
+  // With no rows, nothing has checked the header yet, and it might really be a lone reading.
+  for column in csv.column_names<T>() {
+    if not rows.names.any(name => name.trim() == column) {
+      fail BadInput { file, problem: "the header has no column {column}" }
+    }
+  }
+}
