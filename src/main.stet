@@ -1,16 +1,20 @@
 // The command line. It exits with 1 if a file's contents are wrong, and with 2 if the arguments are
 // wrong or a file can't be read.
 import cli
+import csv
 import io
 import system
 import ./inputs { BadInput }
 import ./listing
 import ./lookup { Lookup, TemperatureTolerance, Tolerance }
+import ./made_up
+import ./reading { Reading }
 import ./units { TablePressure }
 
 // Turns metered volumes of carbon dioxide into mass, without blending liquid and gas densities.
 type Command =
   | convert(Files)  // list each reading with its status, density and mass, as CSV
+  | sample(Sample)  // print made-up readings, one for every ten minutes
 
 Command is cli.Cli
 
@@ -30,6 +34,11 @@ Files is cli.Cli {
   temperature_tolerance as "--temperature-tolerance DEGREES"
 }
 
+data Sample {
+  days: made_up.Days = 7,  // how many days to make up
+  seed: u64 = 1,           // the same seed gives the same readings
+}
+
 fn Files.read_lookup(self) -> Lookup {
   tolerance = Tolerance { pressure: @pressure_tolerance, temperature: @temperature_tolerance }
   inputs.read_lookup(@densities, @boundary, tolerance)
@@ -41,9 +50,19 @@ fn convert(files: Files) {
   inputs.each_reading(files.readings, reading => Console.print(listing.row(lookup, reading)))
 }
 
+fn print_sample(sample: Sample) {
+  var writer = csv.Writer.for_programs(',', line_ending: :lf)
+  writer.write_header<Reading>()
+  io.with_stdout(print => made_up.each_reading(sample.days, sample.seed, reading => {
+    writer.write_record(reading) catch _ { panic("a reading fits its own header") }
+    print(writer.take_text())
+  }))
+}
+
 fn run(command: Command) {
   match command {
     :convert(files) => convert(files)
+    :sample(sample) => print_sample(sample)
   }
 }
 

@@ -60,6 +60,18 @@ test "columns are found by name, in a spreadsheet's export" with scenarios {
   })
 }
 
+test "made-up readings repeat with their seed, and are of every kind" with scenarios {
+  with_tool(() => {
+    input = run_command("sample --days 3").stdout
+    expect input.lines().size == 1 + 3 * 144
+    expect run_command("sample --days 3 --seed 1").stdout == input
+    expect run_command("sample --days 3 --seed 2").stdout != input
+
+    listed = run_command("convert table curve -", input: input).stdout
+    for kind in [",liquid,", ",gas,", ",uncertain,", ",outside,"] { expect listed.contains(kind) }
+  })
+}
+
 fn expect_refused(file: Str, contents: Str, problem: Str) {
   with_tool(() => {
     write_file(file, contents)
