@@ -15,3 +15,6 @@ pub Reading is csv.Csv {
 }
 
 pub fn Reading.point(self) -> Point { Point(@pressure, @temperature) }
+
+// Days run from midnight to midnight in UTC.
+pub fn Reading.date(self) -> time.Date { time.date(@time.moment()) }

@@ -13,8 +13,9 @@ pub type Density = Thousandths where 0 <= it <= 2000  // kg/m³
 
 pub type Volume = Thousandths where it >= 0  // m³, at the meter's pressure and temperature
 
-// Masses are exact, and are rounded only to be printed.
+// Masses and totals are exact, and are rounded only to be printed.
 pub type Milligrams = i128
+pub type Liters = i128
 
 pub fn mass(volume: Volume, density: Density) -> Milligrams { i128(volume.units) * density.units }
 
