@@ -4,15 +4,19 @@ import cli
 import csv
 import io
 import system
+import ./comparison { Comparison }
+import ./daily_report
 import ./inputs { BadInput }
 import ./listing
 import ./lookup { Lookup, TemperatureTolerance, Tolerance }
 import ./made_up
+import ./old_lookup { OldTable }
 import ./reading { Reading }
 import ./units { TablePressure }
 
 // Turns metered volumes of carbon dioxide into mass, without blending liquid and gas densities.
 type Command =
+  | compare(Files)  // compare daily tonnage with the old lookup's
   | convert(Files)  // list each reading with its status, density and mass, as CSV
   | sample(Sample)  // print made-up readings, one for every ten minutes
 
@@ -44,6 +48,18 @@ fn Files.read_lookup(self) -> Lookup {
   inputs.read_lookup(@densities, @boundary, tolerance)
 }
 
+fn compare(files: Files) {
+  lookup = files.read_lookup()
+  old_table = OldTable(lookup.grid)
+  var comparison = Comparison()
+  inputs.each_reading(files.readings, reading => {
+    comparison.add(lookup, reading, old_table.density_at(reading.point()))
+  })
+
+  sections = [daily_report.tonnage(comparison), daily_report.left_out(comparison)]
+  io.with_stdout(print => print(sections.join("\n")))
+}
+
 fn convert(files: Files) {
   lookup = files.read_lookup()
   Console.print(listing.header)
@@ -61,6 +77,7 @@ fn print_sample(sample: Sample) {
 
 fn run(command: Command) {
   match command {
+    :compare(files) => compare(files)
     :convert(files) => convert(files)
     :sample(sample) => print_sample(sample)
   }

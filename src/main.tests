@@ -41,6 +41,27 @@ test "convert lists every reading, in order" with scenarios {
   })
 }
 
+test "compare reports each day's tonnage, and what it left out" with scenarios {
+  with_tool(() => {
+    expect run_command("compare table curve readings") == CommandResult {
+      stdout: """
+        Tonnes injected, over the converted readings
+        Day (UTC)   Readings  Converted  Uncertain  Outside   Old t   New t  Change t
+        2027-01-01         3          2          1        0  15.675  17.425    +1.750
+        2027-01-02         2          1          0        1   9.075   3.500    -5.575
+        Total              5          3          1        1  24.750  20.925    -3.825
+
+        Left out of both the old and the new tonnage
+        Day (UTC)   Uncertain m³  Old t  Low t  High t  Outside m³
+        2027-01-01        10.000  5.495  1.400   8.800       0.000
+        2027-01-02         0.000  0.000  0.000   0.000       7.500
+        Total             10.000  5.495  1.400   8.800       7.500
+
+        """,
+    }
+  })
+}
+
 test "each tolerance widens what's uncertain" with scenarios {
   with_tool(() => {
     input = readings_header + "2027-01-01T00:00:00Z,5300,15,1"
