@@ -4,6 +4,7 @@ import cli
 import csv
 import io
 import system
+import ./cell_map
 import ./comparison { Comparison }
 import ./daily_report
 import ./inputs { BadInput }
@@ -16,7 +17,7 @@ import ./units { TablePressure }
 
 // Turns metered volumes of carbon dioxide into mass, without blending liquid and gas densities.
 type Command =
-  | compare(Files)  // compare daily tonnage with the old lookup's
+  | compare(Files)  // compare daily tonnage with the old lookup's, and map the cells responsible
   | convert(Files)  // list each reading with its status, density and mass, as CSV
   | sample(Sample)  // print made-up readings, one for every ten minutes
 
@@ -56,7 +57,11 @@ fn compare(files: Files) {
     comparison.add(lookup, reading, old_table.density_at(reading.point()))
   })
 
-  sections = [daily_report.tonnage(comparison), daily_report.left_out(comparison)]
+  sections = [
+    daily_report.tonnage(comparison),
+    daily_report.left_out(comparison),
+    cell_map.report(lookup, comparison),
+  ]
   io.with_stdout(print => print(sections.join("\n")))
 }
 

@@ -41,7 +41,8 @@ test "convert lists every reading, in order" with scenarios {
   })
 }
 
-test "compare reports each day's tonnage, and what it left out" with scenarios {
+test "compare reports each day's tonnage, what it left out, and the cells responsible"
+    with scenarios {
   with_tool(() => {
     expect run_command("compare table curve readings") == CommandResult {
       stdout: """
@@ -57,8 +58,28 @@ test "compare reports each day's tonnage, and what it left out" with scenarios {
         2027-01-02         0.000  0.000  0.000   0.000       7.500
         Total             10.000  5.495  1.400   8.800       7.500
 
+        Cells responsible, with the largest change first
+        Cell         kPa      °C  Converted  Uncertain  Old t  New t  Change t
+        #1    4000..5000  10..20          1          0  9.075  3.500    -5.575
+        #2    5000..6000  10..20          1          1  6.650  8.400    +1.750
+
+        Map of the table along the boundary, with liquid above and gas below
+        kPa \\ °C    0..10  10..20  20..40
+        6000..8000      .       .       /
+        5000..6000      .      #2       /
+        4000..5000      /      #1       .
+        #N is listed above, / is touched by the boundary but had no readings, and . is untouched.
+
         """,
     }
+  })
+}
+
+test "there's no map without a reading in a touched cell" with scenarios {
+  input = readings_header + each("", "2027-01-01T08:00:00Z,5500,5,10")
+  with_tool(() => {
+    result = run_command("compare table curve -", input: input)
+    expect result.stdout.ends_with("\n\nNo cell makes a difference.\n")
   })
 }
 
