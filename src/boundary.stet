@@ -1,7 +1,7 @@
 // The curve that divides liquid from gas. It runs straight from each of its points to the next, and
 // ends at the critical point.
 import csv
-import ./units { Point, Region, TablePressure, TableTemperature, Temperature }
+import ./units { Density, Point, Region, TablePressure, TableTemperature, Temperature }
 
 pub data CurvePoint { temperature: TableTemperature, pressure: TablePressure }
 
@@ -84,6 +84,17 @@ pub fn Boundary.phase(self, point: Point) -> Phase {
   if height < 0 { return :gas }
   if point.temperature > @end().temperature { return :supercritical }
   if height == 0 { :saturated } else { :liquid }
+}
+
+// Liquid carbon dioxide is always denser than this, and the gas is always lighter.
+const critical_density: Density = 467.6
+
+pub fn Phase.allows(self, density: Density) -> Bool {
+  match self {
+    :liquid => density > critical_density
+    :gas => density < critical_density
+    :saturated | :supercritical => true
+  }
 }
 
 // Whether the curve meets the region, if only at an edge or a corner.

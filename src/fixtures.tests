@@ -30,5 +30,5 @@ pub const curve: List<CurvePoint> = [
 pub fn small_lookup() -> Lookup {
   grid = Grid(entries)
   tolerance = Tolerance { pressure: 25, temperature: 0.25 }
-  Lookup { grid, boundary: Boundary(curve, grid.region()), tolerance }
+  Lookup(grid, Boundary(curve, grid.region()), tolerance)
 }

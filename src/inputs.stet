@@ -18,7 +18,9 @@ pub fn read_lookup(table_file: cli.File, curve_file: cli.File, tolerance: Tolera
     fail BadInput { file: curve_file.text(), problem: "{e}" }
   }
 
-  Lookup { grid, boundary, tolerance }
+  Lookup(grid, boundary, tolerance) catch e {
+    fail BadInput { file: curve_file.text(), problem: "{e}" }
+  }
 }
 
 // Holds only one reading in memory at a time.

@@ -21,6 +21,30 @@ fn Tolerance.around(self, point: Point) -> Region {
 
 pub data Lookup { grid: Grid, boundary: Boundary, tolerance: Tolerance }
 
+// An entry whose density belongs on the other side of the curve.
+pub data Misplaced { point: Point, phase: Phase, density: Density }
+
+pub Misplaced is Shown {
+  fn text(self) -> Text {
+    "the curve makes {@point} {@phase.name}, but the table has {@density} kg/m³ there"
+  }
+}
+
+// The curve alone decides an entry's phase. One that's too coarse, or in the wrong units, would
+// pass a liquid's density off as a gas's, so it has to agree with the table.
+pub fn Lookup.new(take grid: Grid, take curve: Boundary, tolerance: Tolerance) -> Lookup {
+  for row, pressure in grid.pressures {
+    for column, temperature in grid.temperatures {
+      point = Point(pressure, temperature)
+      phase = curve.phase(point)
+      density = grid.rows[row][column]
+      if not phase.allows(density) { fail Misplaced { point, phase, density } }
+    }
+  }
+
+  Lookup { grid, boundary: curve, tolerance }
+}
+
 pub type Outcome = converted(Cell, Density) | uncertain(Cell) | outside
 
 pub fn Lookup.convert(self, point: Point) -> Outcome {

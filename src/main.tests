@@ -161,6 +161,14 @@ test "a curve that's cut short is refused" with scenarios {
   expect_refused("curve", contents, "the curve stops short of the critical point, at 30.98 °C")
 }
 
+test "a curve that puts an entry on the wrong side is refused" with scenarios {
+  (points, problem) = each(
+    ("0,35\n31,74", "4000.0 kPa and 10.00 °C liquid, but the table has 110.000"),    // in bar
+    ("-20,2000\n31,7400", "4000.0 kPa and 0.00 °C gas, but the table has 920.000"),  // too coarse
+  )
+  expect_refused("curve", curve_header + points, "the curve makes {problem} kg/m³ there")
+}
+
 test "wrong arguments and missing files exit with 2" with scenarios {
   with_tool(() => {
     expect run_command("convert x curve readings")
