@@ -1,0 +1,41 @@
+#!/usr/bin/env python3
+"""Runs ten years of made-up readings, and checks compare's report against convert's rows."""
+import csv
+import os
+import subprocess
+from collections import Counter
+from decimal import ROUND_HALF_UP, Decimal
+from pathlib import Path
+
+SAMPLE = Path(__file__).resolve().parent.parent / "sample"
+FILES = [SAMPLE / "table.csv", SAMPLE / "boundary.csv", "readings.csv"]
+DAYS = 3650
+
+
+def run(*arguments):
+    return subprocess.check_output([os.environ["PROGRAM"], *arguments], encoding="utf-8")
+
+
+Path("readings.csv").write_text(run("sample", "--days", str(DAYS)))
+
+counts, kilograms = Counter(), Counter()
+for row in csv.DictReader(run("convert", *FILES).splitlines()):
+    for label in (row["time"][:10], "Total"):
+        counts[label, row["status"]] += 1
+        if row["status"] == "converted":
+            kilograms[label] += Decimal(row["volume_m3"]) * Decimal(row["density_kg_m3"])
+
+tonnage, _, cells, _ = (
+    [line.split() for line in section.splitlines()[2:]]
+    for section in run("compare", *FILES).split("\n\n")
+)
+assert len(tonnage) == DAYS + 1
+for label, readings, *by_status, _, new, _ in tonnage:
+    assert int(readings) == 144 * (DAYS if label == "Total" else 1), label
+    expected = [counts[label, status] for status in ("converted", "uncertain", "outside")]
+    assert [int(count) for count in by_status] == expected, label
+    assert Decimal(new) * 1000 == Decimal(kilograms[label]).quantize(1, ROUND_HALF_UP), label
+
+# Each printed change is rounded by at most half a kilogram.
+unexplained = Decimal(tonnage[-1][-1]) - sum(Decimal(cell[-1]) for cell in cells)
+assert abs(unexplained) <= Decimal("0.0005") * (len(cells) + 1), unexplained
