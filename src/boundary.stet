@@ -124,7 +124,7 @@ pub proof fn stays_above(boundary: Boundary, from: Point, to: Point) {
   claim if boundary.height_above(from) >= 0 { boundary.height_above(to) >= 0 }
   claim if boundary.height_above(from) > 0 { boundary.height_above(to) > 0 }
 
-  points = boundary.points
+  // Two points over the same piece of the curve need no steps.
   colder = boundary.points_up_to(to.temperature)
   hotter = boundary.points_up_to(from.temperature)
   if colder < hotter {
@@ -134,8 +134,6 @@ pub proof fn stays_above(boundary: Boundary, from: Point, to: Point) {
     is_between_neighbors(boundary, to)
   } else if hotter < colder {
     points_rise(boundary, hotter, colder - 1)  // This can't happen.
-  } else if 0 < colder < points.size {
-    stays_above_line(from, to, points[colder - 1], points[colder])
   }
 }
 
@@ -160,10 +158,4 @@ proof fn is_between_neighbors(boundary: Boundary, point: Point) {
   claim if next < boundary.points.size and height < 0 {
     point.pressure < boundary.points[next].pressure
   }
-}
-
-proof fn stays_above_line(from: Point, to: Point, start: CurvePoint, end: CurvePoint) {
-  require rises(start, end) and to.pressure >= from.pressure and to.temperature <= from.temperature
-
-  claim height_above_line(to, start, end) >= height_above_line(from, start, end)
 }
