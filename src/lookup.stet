@@ -1,5 +1,4 @@
 // The new density lookup, which keeps to one side of the boundary.
-import arrays
 import ./blend { Chosen, all_corners }
 import ./boundary { Boundary, Phase }
 import ./grid { Cell, Grid }
@@ -120,7 +119,9 @@ fn Lookup.sources(self, cell: Cell, point: Point) -> Chosen? {
   proof boundary.untouched_is_unmixed(@boundary, @tolerance.around(point), point, point)
   proof has_a_like_corner(self, cell, point)
   phase = @boundary.phase(point)
-  arrays.map([0, 1, 2, 3], corner => @corner_phase(cell, corner) == phase)
+  var chosen: Chosen = [false; 4]
+  for corner in 0..4 { chosen[corner] = @corner_phase(cell, corner) == phase }
+  chosen
 }
 
 spec fn clashes(reading: Phase, entry: Phase) -> Bool {
