@@ -124,6 +124,23 @@ fn Lookup.sources(self, cell: Cell, point: Point) -> Chosen? {
   chosen
 }
 
+// If a reading is converted in a touched cell, no error within the tolerances could have put it on
+// the wrong side.
+pub proof fn survives_gauge_error(lookup: Lookup, measured: Point, actual: Point) {
+  require (actual.pressure - measured.pressure).abs() <= lookup.tolerance.pressure
+  require (actual.temperature - measured.temperature).abs() <= lookup.tolerance.temperature
+
+  claim if lookup.convert(measured) is :converted(cell, _) and lookup.is_touched(cell) {
+    not clashes(lookup.boundary.phase(measured), lookup.boundary.phase(actual))
+  }
+
+  if lookup.grid.region().holds(measured) and not lookup.is_too_close(measured) {
+    possible = lookup.tolerance.around(measured)
+    boundary.untouched_is_unmixed(lookup.boundary, possible, measured, actual)
+    boundary.untouched_is_unmixed(lookup.boundary, possible, actual, measured)
+  }
+}
+
 spec fn clashes(reading: Phase, entry: Phase) -> Bool {
   (reading, entry) is (:liquid, :gas) | (:gas, :liquid) | (_, :saturated)
 }
