@@ -130,8 +130,8 @@ pub proof fn stays_above(boundary: Boundary, from: Point, to: Point) {
   if colder < hotter {
     // The pressure of one of the curve's points lies between the two.
     points_rise(boundary, colder, hotter - 1)
-    is_between_neighbors(boundary, from)
-    is_between_neighbors(boundary, to)
+    is_between_neighbors(boundary, from)  // It's no higher than the curve is at `from`,
+    is_between_neighbors(boundary, to)    // and no lower than the curve is at `to`.
   } else if hotter < colder {
     points_rise(boundary, hotter, colder - 1)  // This can't happen.
   }

@@ -1,7 +1,7 @@
 // A small table and curve, with round numbers, for answers that can be worked out by hand.
 //
-//   8000 kPa   960  900  830  280       The curve passes through 3500 kPa at 0 °C, 4600 kPa at
-//   6000 kPa   940  880  780  150       10 °C and 5700 kPa at 20 °C, and ends at 7400 kPa and 31 °C.
+//   8000 kPa   960  900  830  280
+//   6000 kPa   940  880  780  150
 //   5000 kPa   930  860  140  110
 //   4000 kPa   920  110  100   80
 //                0   10   20   40 °C
