@@ -14,3 +14,14 @@
 4. In a cell that the boundary touches, a reading that's too close to call is marked, and never given a density.
 5. Every reading is counted once, as converted, uncertain or outside the table.
 6. The cells on the map account for the whole difference between the old tonnage and the new.
+
+## Other rules
+- The curve runs straight between its points, and has to rise. Unless it spans the table, it has to reach 30.9 °C. Its last point is taken as the critical point: anything hotter is gas below that pressure, and supercritical otherwise.
+- The curve touches a cell even if it only meets an edge or a corner. An entry exactly on the curve is never used.
+- A reading on the line between two cells belongs to the higher or hotter one. The table's own edges are inside it.
+- A curve that makes an entry liquid at 467.6 kg/m³ or less, or gas at that density or more, is refused.
+- A table or a curve may run from 0 to 1,000,000 kPa and from -273.15 to 1000 °C, with densities up to 2000 kg/m³, so that the C code can't overflow. A reading beyond those, such as a failed gauge's -9999, is just outside the table.
+- A row that can't be read, or has too many decimal places, stops the run. `compare` then prints no report, and `convert` has printed only the rows before it.
+- Rows may come in any order, and extra columns are ignored.
+- Days are in UTC, and a reading's whole volume goes to the day of its time. A day with no readings has no row.
+- Densities are rounded to 0.001 kg/m³, halves up. Masses are added exactly and rounded only when printed, so a printed column may not quite add up to its total.
