@@ -1,7 +1,9 @@
 // The curve that divides liquid from gas. It runs straight from each of its points to the next, and
 // ends at the critical point.
+part on_curve
+
 import csv
-import ./units { Density, Point, Region, TablePressure, TableTemperature, Temperature }
+import ./units { Density, Point, Pressure, Region, TablePressure, TableTemperature, Temperature }
 
 pub data CurvePoint { temperature: TableTemperature, pressure: TablePressure }
 
@@ -80,6 +82,23 @@ fn Boundary.height_above(self, point: Point) -> i128 {
 pub type Phase = liquid | gas | saturated | supercritical
 
 pub fn Boundary.phase(self, point: Point) -> Phase {
+  // Liquid is straight above a spot on the curve, and gas is straight below one.
+  claim every spot: Spot {
+    if @has(spot) and @hotter_by(spot, point.temperature) == 0 {
+      (result is :liquid) == (@higher_by(spot, point.pressure) < 0)
+        and (result is :saturated) == (@higher_by(spot, point.pressure) == 0)
+        and (result is :gas) == (@higher_by(spot, point.pressure) > 0)
+    }
+  } by {
+    height_agrees_with_spot(self, spot, point)
+  }
+
+  // Past the curve's last point, there's no liquid.
+  claim if point.temperature > @points[@points.size - 1].temperature {
+    result
+      == if point.pressure < @points[@points.size - 1].pressure { :gas } else { :supercritical }
+  }
+
   height = @height_above(point)
   if height < 0 { return :gas }
   if point.temperature > @end().temperature { return :supercritical }
@@ -103,6 +122,26 @@ pub fn Boundary.touches(self, region: Region) -> Bool {
   region.cold <= @end().temperature
     and @height_above(Point(region.high, region.cold)) >= 0
     and @height_above(Point(region.low, region.hot)) <= 0
+}
+
+// `touches` looks at just two corners, but it's true exactly when some spot on the curve is in the
+// region. That leaves out a region that's wholly colder than the curve.
+pub proof fn touches_means_meets(boundary: Boundary, region: Region) {
+  require region.low <= region.high and region.cold <= region.hot
+  require region.hot >= boundary.points[0].temperature
+
+  claim boundary.touches(region) == boundary.meets(region)
+
+  if boundary.touches(region) {
+    enters(boundary, region)
+  } else {
+    prove every spot: Spot { not (boundary.has(spot) and boundary.is_in(spot, region)) } by {
+      if boundary.has(spot) {
+        height_agrees_with_spot(boundary, spot, Point(region.high, region.cold))
+        height_agrees_with_spot(boundary, spot, Point(region.low, region.hot))
+      }
+    }
+  }
 }
 
 // A region that the curve doesn't touch never holds both liquid and gas, or a saturated point.

@@ -1,0 +1,144 @@
+// What it means to be on the curve. Claims use these definitions, which share nothing with the code
+// that they judge.
+part of boundary
+
+// The place that's `along / out_of` of the way from one of the curve's points to the next. It may
+// be between the whole units that a Point is limited to.
+pub spec data Spot { piece: Int, along: Int, out_of: Int }
+
+pub spec fn Boundary.has(self, spot: Spot) -> Bool {
+  0 <= spot.piece < @points.size - 1 and 0 <= spot.along <= spot.out_of and spot.out_of > 0
+}
+
+// How far the spot is above this pressure, times `out_of`.
+pub spec fn Boundary.higher_by(self, spot: Spot, pressure: Pressure) -> Int {
+  from = @points[spot.piece].pressure.units
+  to = @points[spot.piece + 1].pressure.units
+  (from - pressure.units) * spot.out_of + (to - from) * spot.along
+}
+
+// How far the spot is above this temperature, times `out_of`.
+pub spec fn Boundary.hotter_by(self, spot: Spot, temperature: Temperature) -> Int {
+  from = @points[spot.piece].temperature.units
+  to = @points[spot.piece + 1].temperature.units
+  (from - temperature.units) * spot.out_of + (to - from) * spot.along
+}
+
+spec fn Boundary.is_in(self, spot: Spot, region: Region) -> Bool {
+  @higher_by(spot, region.low) >= 0
+    and @higher_by(spot, region.high) <= 0
+    and @hotter_by(spot, region.cold) >= 0
+    and @hotter_by(spot, region.hot) <= 0
+}
+
+pub spec fn Boundary.meets(self, region: Region) -> Bool {
+  any spot: Spot { @has(spot) and @is_in(spot, region) }
+}
+
+// A point that's higher and colder than a spot is above the curve, and one that's lower and hotter
+// is below it.
+proof fn height_agrees_with_spot(boundary: Boundary, spot: Spot, point: Point) {
+  require boundary.has(spot)
+
+  spec higher = boundary.higher_by(spot, point.pressure)
+  spec hotter = boundary.hotter_by(spot, point.temperature)
+  spec height = boundary.height_above(point)
+  claim if higher <= 0 and hotter >= 0 { height >= 0 }
+  claim if higher < 0 and hotter >= 0 { height > 0 }
+  claim if higher >= 0 and hotter <= 0 { height <= 0 }
+  claim if higher > 0 and hotter <= 0 { height < 0 }
+  claim if higher <= 0 and hotter > 0 and point.temperature >= boundary.points[0].temperature {
+    height > 0
+  }
+
+  claim if hotter >= 0 { point.temperature <= boundary.end().temperature }
+
+  from = boundary.points[spot.piece]
+  to = boundary.points[spot.piece + 1]
+  next = boundary.points_up_to(point.temperature)
+  prove rises(from, to)
+  points_rise(boundary, 0, spot.piece)
+  points_rise(boundary, spot.piece + 1, boundary.points.size - 1)
+  is_between_neighbors(boundary, point)
+  prove if higher <= 0 { point.pressure >= from.pressure }
+  prove if higher < 0 { point.pressure > from.pressure }
+  prove if higher >= 0 { point.pressure <= to.pressure }
+  prove if higher > 0 { point.pressure < to.pressure }
+  prove if hotter >= 0 { point.temperature <= to.temperature }
+  prove if hotter > 0 { point.temperature < to.temperature }
+  prove if hotter <= 0 { point.temperature >= from.temperature }
+  if next == spot.piece + 1 {
+    run = to.temperature.units - from.temperature.units
+    rise = to.pressure.units - from.pressure.units
+    prove height * spot.out_of == hotter * rise - higher * run
+  } else if next <= spot.piece {
+    points_rise(boundary, next, spot.piece)
+    prove point.temperature < from.temperature
+    prove hotter > 0
+  } else {
+    points_rise(boundary, spot.piece + 1, next - 1)
+    prove point.temperature >= to.temperature
+    prove hotter <= 0
+    prove if hotter == 0 {
+      spot.along == spot.out_of and point.temperature == to.temperature
+    }
+
+    prove if hotter == 0 { next == spot.piece + 2 }
+  }
+}
+
+// The curve starts in a region that it touches, or comes in by the cold edge or the low one.
+proof fn enters(boundary: Boundary, region: Region) {
+  require region.low <= region.high and region.cold <= region.hot
+  require region.hot >= boundary.points[0].temperature and boundary.touches(region)
+
+  claim boundary.meets(region)
+
+  start = boundary.points[0]
+  top = Point(region.high, region.cold)
+  bottom = Point(region.low, region.cold)
+  far = Point(region.low, region.hot)
+  spot = if region.cold < start.temperature and region.low <= start.pressure {
+    Spot { piece: 0, along: 0, out_of: 1 }
+  } else if boundary.height_above(bottom) <= 0 {
+    boundary.spot_at_temperature(region.cold)
+  } else {
+    boundary.spot_at_pressure(region.low)
+  }
+
+  is_between_neighbors(boundary, bottom)
+  is_between_neighbors(boundary, far)
+  points_rise(boundary, 0, max(boundary.points_up_to(region.cold) - 1, 0))
+  points_rise(
+    boundary,
+    min(boundary.points_up_to(region.hot), boundary.points.size - 1),
+    boundary.points.size - 1,
+  )
+  prove boundary.has(spot)
+  height_agrees_with_spot(boundary, spot, top)
+  height_agrees_with_spot(boundary, spot, bottom)
+  height_agrees_with_spot(boundary, spot, far)
+  prove boundary.is_in(spot, region)
+}
+
+spec fn Boundary.spot_at_temperature(self, temperature: Temperature) -> Spot {
+  claim if @points[0].temperature <= temperature <= @points[@points.size - 1].temperature {
+    @has(result) and @hotter_by(result, temperature) == 0
+  }
+
+  piece = @points[1..].find_where(point => point.temperature >= temperature) else 0
+  from = @points[piece].temperature.units
+  to = @points[piece + 1].temperature.units
+  Spot { piece, along: temperature.units - from, out_of: to - from }
+}
+
+spec fn Boundary.spot_at_pressure(self, pressure: Pressure) -> Spot {
+  claim if @points[0].pressure <= pressure <= @points[@points.size - 1].pressure {
+    @has(result) and @higher_by(result, pressure) == 0
+  }
+
+  piece = @points[1..].find_where(point => point.pressure >= pressure) else 0
+  from = @points[piece].pressure.units
+  to = @points[piece + 1].pressure.units
+  Spot { piece, along: pressure.units - from, out_of: to - from }
+}
