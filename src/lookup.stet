@@ -1,7 +1,7 @@
 // The new density lookup, which keeps to one side of the boundary.
 import ./blend { Chosen, all_corners }
 import ./boundary { Boundary, Phase }
-import ./grid { Cell, Grid }
+import ./grid { Cell, CellId, Grid }
 import ./units { Density, Point, Region, TablePressure, Temperature }
 
 pub type TemperatureTolerance = Temperature where 0 <= it <= 1000
@@ -18,7 +18,29 @@ fn Tolerance.around(self, point: Point) -> Region {
   }
 }
 
-pub data Lookup { grid: Grid, boundary: Boundary, tolerance: Tolerance }
+pub type Lookup {
+  pub readonly grid: Grid,
+  pub readonly boundary: Boundary,
+  pub readonly tolerance: Tolerance,
+}
+  claim agree(@grid, @boundary)
+
+// No entry that the curve calls gas has a liquid's density, nor the reverse.
+pub spec fn agree(grid: Grid, curve: Boundary) -> Bool {
+  every row in 0..grid.pressures.size {
+    every column in 0..grid.temperatures.size {
+      suits(
+        grid.rows[row][column],
+        curve.phase(Point(grid.pressures[row], grid.temperatures[column])),
+      )
+    }
+  }
+}
+
+// 467.6 kg/m³ is carbon dioxide's critical density. It's repeated here to check the code's figure.
+pub spec fn suits(density: Density, phase: Phase) -> Bool {
+  not (phase is :liquid and density <= 467.6) and not (phase is :gas and density >= 467.6)
+}
 
 // An entry whose density belongs on the other side of the curve.
 pub data Misplaced { point: Point, phase: Phase, density: Density }
@@ -32,6 +54,11 @@ pub Misplaced is Shown {
 // The curve alone decides an entry's phase. One that's too coarse, or in the wrong units, would
 // pass a liquid's density off as a gas's, so it has to agree with the table.
 pub fn Lookup.new(take grid: Grid, take curve: Boundary, tolerance: Tolerance) -> Lookup {
+  claim succeeds == agree(old grid, old curve)
+  claim if succeeds {
+    result.grid == old grid and result.boundary == old curve and result.tolerance == tolerance
+  }
+
   for row, pressure in grid.pressures {
     for column, temperature in grid.temperatures {
       point = Point(pressure, temperature)
@@ -56,6 +83,13 @@ pub fn Lookup.convert(self, point: Point) -> Outcome {
       and density == blend.blend(cell, point, chosen)
   }
 
+  // A liquid reading never gets a gas's density, nor the reverse. The exception is an untouched
+  // cell that reaches past the critical point, whose old result uses supercritical entries too.
+  claim if result is :converted(cell, density) {
+    suits(density, @boundary.phase(point))
+      or (not @is_touched(cell) and any i in 0..4 { @corner_phase(cell, i) is :supercritical })
+  }
+
   // Cells that the boundary doesn't touch give exactly the old result.
   claim if @grid.cell_at(point) is some(cell) and not @is_touched(cell) {
     result is :converted(_, density) and density.units == blend.old_result(cell, point)
@@ -66,6 +100,7 @@ pub fn Lookup.convert(self, point: Point) -> Outcome {
 
   cell = @grid.cell_at(point) else return :outside
   chosen = @sources(cell, point) else return :uncertain(cell)
+  proof corners_suit(self, cell.id)
   :converted(cell, blend.blend(cell, point, chosen))
 }
 
@@ -98,6 +133,13 @@ fn Lookup.sources(self, cell: Cell, point: Point) -> Chosen? {
     }
   }
 
+  // A touched cell uses the entries of the reading's own phase, and any other uses all four.
+  claim if result is some(chosen) {
+    every i in 0..4 {
+      chosen[i] == (not @is_touched(cell) or @corner_phase(cell, i) == @boundary.phase(point))
+    }
+  }
+
   // There's always an entry on the right side to use.
   claim if result is some(chosen) { blend.weights(cell, point, chosen).any(weight => weight > 0) }
 
@@ -122,6 +164,13 @@ fn Lookup.sources(self, cell: Cell, point: Point) -> Chosen? {
   var chosen: Chosen = [false; 4]
   for corner in 0..4 { chosen[corner] = @corner_phase(cell, corner) == phase }
   chosen
+}
+
+proof fn corners_suit(lookup: Lookup, id: CellId) {
+  require id.row < lookup.grid.pressures.size - 1 and id.column < lookup.grid.temperatures.size - 1
+
+  spec cell = lookup.grid.cell(id)
+  claim every i in 0..4 { suits(cell.densities[i], lookup.corner_phase(cell, i)) }
 }
 
 // If a reading is converted in a touched cell, no error within the tolerances could have put it on

@@ -34,7 +34,8 @@ test "a reading is uncertain as far as the two tolerances reach together" {
 }
 
 test "an untouched cell gives the old result, however close the curve is" {
-  wide = Lookup { ..small_lookup(), tolerance: Tolerance { pressure: 2000, temperature: 10 } }
+  usual = small_lookup()
+  wide = Lookup(usual.grid, usual.boundary, Tolerance { pressure: 2000, temperature: 10 })
   expect wide.convert(Point(5500, 5)).summary() == "902.500"
   expect wide.convert(Point(5500, 15)).summary() == "uncertain"
 }
@@ -72,19 +73,25 @@ data World {
 fn World.new(edit rng: random.Rng, pressure_step: Int, temperature_step: Int) -> World {
   pressures = random_axis(edit rng, pressure_step)
   temperatures = random_axis(edit rng, temperature_step).map(t => t + 3100)
-  var densities = Map<(Int, Int), Int>(), curve = List<(Int, Int)>()
-  for p in pressures {
-    for t in temperatures { densities[(p, t)] = rng.between(0, 2_000_000) }
-  }
-
-  var height = rng.below(pressure_step)
+  var curve = List<(Int, Int)>(), height = rng.below(pressure_step)
   for t in random_axis(edit rng, temperature_step) {
     curve.push((height, t + 3100))
     height += rng.between(1, pressure_step)
   }
 
   tolerance = (rng.below(pressure_step / 2), rng.below(temperature_step / 2))
-  World { pressures, temperatures, densities, curve, tolerance }
+  var world = World { pressures, temperatures, densities: Map(), curve, tolerance }
+  for p in pressures {
+    for t in temperatures {
+      world.densities[(p, t)] = match world.phase(p, t) {
+        :liquid => rng.between(467_601, 2_000_000)
+        :gas => rng.between(0, 467_599)
+        :saturated | :supercritical => rng.between(0, 2_000_000)
+      }
+    }
+  }
+
+  world
 }
 
 fn World.lookup(self) -> Lookup {
@@ -100,7 +107,7 @@ fn World.lookup(self) -> Lookup {
 
   (p, t) = @tolerance
   tolerance = Tolerance { pressure: Pressure.units(p), temperature: Temperature.units(t) }
-  Lookup { grid, boundary: Boundary(curve, grid.region()), tolerance }
+  Lookup(grid, Boundary(curve, grid.region()), tolerance)
 }
 
 fn World.boiling_pressure(self, t: Int) -> F64? {
@@ -181,6 +188,18 @@ test "every point of a tiny table agrees with the model, and with the C code" (s
   old_table = OldTable(lookup.grid)
   for p in -1..=17 {
     for t in 3099..=3117 { check_point(world, lookup, old_table, p, t) }
+  }
+}
+
+test "one entry at the critical density gets a table refused, if it's liquid or gas" (seed: u64) {
+  var rng = random.new(seed)
+  var world = World(edit rng, 4, 4)
+  (p, t) = world.densities.keys()[rng.below(world.densities.size)]
+  world.densities[(p, t)] = 467_600
+  if world.phase(p, t) is :liquid | :gas {
+    expect world.lookup() fails Misplaced { density: 467.6, .. }
+  } else {
+    expect world.lookup() succeeds
   }
 }
 
