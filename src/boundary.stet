@@ -35,6 +35,10 @@ pub CurveProblem is Shown {
 // Takes the points in any order. The curve has to span the table, or end at the critical point,
 // since the cells beyond a curve that was cut short would look safe to blend.
 pub fn Boundary.new(unsorted: [CurvePoint], covering: Region) -> Boundary {
+  claim if succeeds {
+    is_permutation(result.points, unsorted) and result.covers(covering)
+  }
+
   points = unsorted.sorted_by(point => point.temperature)
   if points.size < 2 { fail CurveProblem.too_short }
   for i in 1..points.size {
@@ -48,6 +52,12 @@ pub fn Boundary.new(unsorted: [CurvePoint], covering: Region) -> Boundary {
   }
 
   boundary
+}
+
+// The curve runs from the region's cold edge to its hot edge, or else to the critical point.
+pub spec fn Boundary.covers(self, region: Region) -> Bool {
+  last = @points[@points.size - 1].temperature
+  @points[0].temperature <= region.cold and (last >= region.hot or last >= 30.9)
 }
 
 fn Boundary.end(self) -> CurvePoint { @points[@points.size - 1] }

@@ -10,6 +10,12 @@ pub type TemperatureTolerance = Temperature where 0 <= it <= 1000
 pub data Tolerance { pressure: TablePressure, temperature: TemperatureTolerance }
 
 fn Tolerance.around(self, point: Point) -> Region {
+  claim every other: Point {
+    result.holds(other)
+      == ((other.pressure.units - point.pressure.units).abs() <= @pressure.units
+        and (other.temperature.units - point.temperature.units).abs() <= @temperature.units)
+  }
+
   Region {
     low: point.pressure - @pressure,
     high: point.pressure + @pressure,
@@ -24,6 +30,7 @@ pub type Lookup {
   pub readonly tolerance: Tolerance,
 }
   claim agree(@grid, @boundary)
+  claim @boundary.covers(@grid.region())
 
 // No entry that the curve calls gas has a liquid's density, nor the reverse.
 pub spec fn agree(grid: Grid, curve: Boundary) -> Bool {
@@ -54,6 +61,8 @@ pub Misplaced is Shown {
 // The curve alone decides an entry's phase. One that's too coarse, or in the wrong units, would
 // pass a liquid's density off as a gas's, so it has to agree with the table.
 pub fn Lookup.new(take grid: Grid, take curve: Boundary, tolerance: Tolerance) -> Lookup {
+  proved require curve.covers(grid.region())
+
   claim succeeds == agree(old grid, old curve)
   claim if succeeds {
     result.grid == old grid and result.boundary == old curve and result.tolerance == tolerance
@@ -97,6 +106,7 @@ pub fn Lookup.convert(self, point: Point) -> Outcome {
 
   claim (result is :uncertain(_))
     == (@grid.cell_at(point) is some(cell) and @is_touched(cell) and @is_too_close(point))
+  claim if result is :uncertain(cell) { @grid.cell_at(point) == cell }
 
   cell = @grid.cell_at(point) else return :outside
   chosen = @sources(cell, point) else return :uncertain(cell)
@@ -119,6 +129,9 @@ fn Lookup.corner_phase(self, cell: Cell, corner: Int) -> Phase {
 // Chooses the entries that a reading's density comes from, or none if it's too close to call.
 fn Lookup.sources(self, cell: Cell, point: Point) -> Chosen? {
   require cell.region().holds(point)
+
+  claim (result is none) == (@is_touched(cell) and @is_too_close(point))
+  claim if not @is_touched(cell) { result == all_corners }
 
   // Liquid and gas entries are never used together.
   claim if result is some(chosen) {
@@ -171,6 +184,31 @@ proof fn corners_suit(lookup: Lookup, id: CellId) {
 
   spec cell = lookup.grid.cell(id)
   claim every i in 0..4 { suits(cell.densities[i], lookup.corner_phase(cell, i)) }
+}
+
+// One of the table's cells is called touched exactly when the curve meets it.
+pub proof fn touched_means_met(lookup: Lookup, id: CellId) {
+  require id.row < lookup.grid.pressures.size - 1 and id.column < lookup.grid.temperatures.size - 1
+
+  spec cell = lookup.grid.cell(id)
+  claim lookup.is_touched(cell) == lookup.boundary.meets(cell.region())
+
+  // No cell is colder than the table, and so none is colder than the curve.
+  prove lookup.grid.temperatures[0] <= lookup.grid.temperatures[id.column + 1]
+  prove cell.corners()[1].temperature == lookup.grid.temperatures[id.column + 1]
+  boundary.touches_means_meets(lookup.boundary, cell.region())
+}
+
+// A reading in the table is too close to call exactly when the curve passes within the tolerances
+// of it, or it's supercritical.
+pub proof fn too_close_means_within_tolerance(lookup: Lookup, point: Point) {
+  require lookup.grid.region().holds(point)
+
+  claim lookup.is_too_close(point)
+    == (lookup.boundary.meets(lookup.tolerance.around(point))
+      or lookup.boundary.phase(point) is :supercritical)
+
+  boundary.touches_means_meets(lookup.boundary, lookup.tolerance.around(point))
 }
 
 // If a reading is converted in a touched cell, no error within the tolerances could have put it on
