@@ -12,6 +12,9 @@ pub fn weights(cell: Cell, point: Point, chosen: Chosen) -> [Int; 4] {
   require cell.region().holds(point)
 
   claim every weight in result { weight >= 0 }
+  claim every i in 0..4 {
+    result[i] == if chosen[i] { area_opposite(cell, point, i) } else { 0 }
+  }
 
   to_low = (point.pressure - cell.low).units
   to_high = (cell.high - point.pressure).units
@@ -25,10 +28,27 @@ pub fn weights(cell: Cell, point: Point, chosen: Chosen) -> [Int; 4] {
   ]
 }
 
+spec fn area_opposite(cell: Cell, point: Point, corner: Int) -> Int {
+  opposite = cell.corners()[3 - corner]
+  (point.pressure.units - opposite.pressure.units).abs()
+    * (point.temperature.units - opposite.temperature.units).abs()
+}
+
+// The density is within half a unit of the weighted mean, and above it if that's a tie.
+spec fn is_nearest_mean(density: Density, entries: [Density; 4], shares: [Int; 4]) -> Bool {
+  total = shares[0] + shares[1] + shares[2] + shares[3]
+  excess = (density.units - entries[0].units) * shares[0]
+    + (density.units - entries[1].units) * shares[1]
+    + (density.units - entries[2].units) * shares[2]
+    + (density.units - entries[3].units) * shares[3]
+  -total < 2 * excess <= total
+}
+
 // The mean is rounded to the nearest unit, halves up, as the old lookup rounds.
 fn weighted_mean(densities: [Density; 4], shares: [Int; 4]) -> Density {
   require shares.all(share => share >= 0) and shares.any(share => share > 0)
 
+  claim is_nearest_mean(result, densities, shares)
   claim any i in 0..4 { shares[i] > 0 and densities[i] <= result }
   claim any i in 0..4 { shares[i] > 0 and densities[i] >= result }
 
@@ -45,6 +65,7 @@ pub fn blend(cell: Cell, point: Point, chosen: Chosen) -> Density {
   require weights(cell, point, chosen).any(weight => weight > 0)
 
   claim if chosen == all_corners { result.units == old_result(cell, point) }
+  claim is_nearest_mean(result, cell.densities, weights(cell, point, chosen))
 
   // The result is within the range of the chosen entries.
   claim any i in 0..4 { chosen[i] and cell.densities[i] <= result }

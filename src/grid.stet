@@ -35,8 +35,40 @@ pub GridProblem is Shown {
 
 // Takes one entry for each pair of a pressure and a temperature, in any order.
 pub fn Grid.new(entries: [Entry]) -> Grid {
+  // Every density is at the pressure and temperature that it came with, and no entry is left out.
+  claim if succeeds {
+    every row in 0..result.pressures.size {
+      every column in 0..result.temperatures.size {
+        gives(
+          entries,
+          Point(result.pressures[row], result.temperatures[column]),
+          result.rows[row][column],
+        )
+      }
+    }
+  }
+
+  claim if succeeds {
+    every entry in entries {
+      result.pressures.has(entry.pressure) and result.temperatures.has(entry.temperature)
+    }
+  }
+
+  claim if succeeds {
+    every i in 0..entries.size {
+      every j in 0..i { entries[i].point() != entries[j].point() }
+    }
+  }
+
   var densities = Map<Point, Density>()
-  for entry in entries {
+  for at, entry in entries {
+    invariant every point, density in densities { gives(entries, point, density) }
+
+    invariant every i in 0..at { densities.has(entries[i].point()) }
+    invariant every i in 0..at {
+      every j in 0..i { entries[i].point() != entries[j].point() }
+    }
+
     if densities.has(entry.point()) { fail GridProblem.repeated(entry.point()) }
     densities[entry.point()] = entry.density
   }
@@ -50,7 +82,18 @@ pub fn Grid.new(entries: [Entry]) -> Grid {
     densities.get(point) else fail GridProblem.missing(point)
   }))
 
+  prove every row in 0..pressures.size {
+    every column in 0..temperatures.size {
+      densities.get(Point(pressures[row], temperatures[column])) == rows[row][column]
+    }
+  }
+
   Grid { pressures, temperatures, rows }
+}
+
+pub spec fn gives(entries: [Entry], point: Point, density: Density) -> Bool {
+  opaque
+  any entry in entries { entry.point() == point and entry.density == density }
 }
 
 // A cell is named by its entry with the lowest pressure and temperature.
@@ -109,10 +152,15 @@ pub fn Grid.cell(self, id: CellId) -> Cell {
   }
 }
 
-// A point on the line between two cells belongs to the higher or hotter one.
 pub fn Grid.cell_at(self, point: Point) -> Cell? {
   claim (result is not none) == @region().holds(point)
   claim if result is some(cell) { cell.region().holds(point) and cell == @cell(cell.id) }
+
+  // A point on the line between two cells belongs to the higher or hotter one.
+  claim if result is some(cell) {
+    (point.pressure < cell.high or cell.id.row == @pressures.size - 2)
+      and (point.temperature < cell.hot or cell.id.column == @temperatures.size - 2)
+  }
 
   if not @region().holds(point) { return none }
 
