@@ -1,10 +1,11 @@
 // Adds up what the two lookups make of the readings, by day and by cell.
 import time
+import ./blend { all_corners }
 import ./grid { CellId }
 import ./lookup { Lookup, Outcome }
 import ./reading { Reading }
 import ./totals { Totals }
-import ./units { Density, Volume, mass }
+import ./units { Density, Point, Volume, mass }
 
 pub type Comparison {
   pub readonly total: Totals = Totals {},
@@ -39,14 +40,24 @@ pub fn Comparison.add(edit self, lookup: Lookup, reading: Reading, old_density: 
   }
 
   outcome = lookup.convert(reading.point())
+
+  // Nothing is proved about the C code itself, so this is checked for every reading.
+  if old_density != by_old_formula(outcome, reading.point()) {
+    panic("the old lookup's C code disagrees with its formula")
+  }
+
   share = totals_for(reading.volume, outcome, old_density)
   @total.add(share)
   @days.get_or_insert(reading.date(), Totals {}).add(share)
   if outcome is :converted(cell, _) | :uncertain(cell) and lookup.is_touched(cell) {
     @touched_cells.get_or_insert(cell.id, Totals {}).add(share)
-  } else if outcome is :converted(_, density) and old_density != density {
-    // Nothing is proved about the C code itself, so this is checked for every reading.
-    panic("the two lookups disagree in a cell that the boundary doesn't touch")
+  }
+}
+
+fn by_old_formula(outcome: Outcome, point: Point) -> Density? {
+  match outcome {
+    :converted(cell, _) | :uncertain(cell) => blend.blend(cell, point, all_corners)
+    :outside => none
   }
 }
 
@@ -68,6 +79,6 @@ fn totals_for(volume: Volume, outcome: Outcome, old_density: Density?) -> Totals
       }
     }
     (:outside, none) => Totals { outside: 1, outside_volume: volume.units }
-    else => panic("the two lookups disagree about the table's edges")
+    else => panic("the two lookups were checked to agree about the table's edges")
   }
 }

@@ -56,11 +56,25 @@ test "the largest volumes add up exactly" {
   expect compare([huge, huge]).total.new_mass == i128(Int.max_value()) * 902_500 * 2
 }
 
-test "an old result that differs in an untouched cell stops the comparison" {
+test "a wrong answer from the C code stops the comparison, wherever the reading is" {
   sim.allow_panics(1)
-  wrong: Density? = if each(true, false) { 902.501 } else { none }
+  (reading, nearly_right) = each(
+    (reading_on(1, 5500, 5, 1), Thousandths.units(902_501)),   // untouched
+    (reading_on(1, 5500, 15, 1), Thousandths.units(665_001)),  // converted, in a touched cell
+    (reading_on(1, 5150, 15, 1), Thousandths.units(549_499)),  // uncertain
+  )
+  wrong: Density? = if each(true, false) { nearly_right } else { none }
+  expect_stops(reading, wrong)
+}
+
+test "so does a density for a reading that's outside the table" {
+  sim.allow_panics(1)
+  expect_stops(reading_on(1, 3999.9, 0, 1), 920)
+}
+
+fn expect_stops(reading: Reading, old_density: Density?) {
   expect tasks.isolated(() => {
     var comparison = Comparison()
-    comparison.add(small_lookup(), reading_on(1, 5500, 5, 1), wrong)
+    comparison.add(small_lookup(), reading, old_density)
   }) fails tasks.StopReport { .. }
 }
