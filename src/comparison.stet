@@ -35,8 +35,26 @@ pub fn Comparison.add(edit self, lookup: Lookup, reading: Reading, old_density: 
   claim @total.converted == old @total.converted + Int(kind is :converted(_, _))
   claim @total.uncertain == old @total.uncertain + Int(kind is :uncertain(_))
   claim @total.outside == old @total.outside + Int(kind is :outside)
+
+  // Its masses go to the total, to its own day, and to its own cell if that's touched.
+  spec due = amounts_due(reading, kind)
+  spec home = lookup.grid.cell_at(reading.point())
+  claim growth(old @total, @total) == due
+  claim @days.get(reading.date()) is some(day)
+    and growth((old @days).get(reading.date()), day) == due
+  claim if home is some(cell) and lookup.is_touched(cell) {
+    @touched_cells.get(cell.id) is some(totals)
+      and growth((old @touched_cells).get(cell.id), totals) == due
+  }
+
+  // No other day or cell changes.
   claim every date: time.Date {
     date == reading.date() or @days.get(date) == (old @days).get(date)
+  }
+
+  claim every id: CellId {
+    (home is some(cell) and lookup.is_touched(cell) and id == cell.id)
+      or @touched_cells.get(id) == (old @touched_cells).get(id)
   }
 
   outcome = lookup.convert(reading.point())
@@ -80,5 +98,59 @@ fn totals_for(volume: Volume, outcome: Outcome, old_density: Density?) -> Totals
     }
     (:outside, none) => Totals { outside: 1, outside_volume: volume.units }
     else => panic("the two lookups were checked to agree about the table's edges")
+  }
+}
+
+// The figures of a Totals, without its limits.
+spec data Amounts {
+  converted: Int = 0,
+  old_mass: Int = 0,
+  new_mass: Int = 0,
+  uncertain: Int = 0,
+  uncertain_volume: Int = 0,
+  uncertain_old_mass: Int = 0,
+  uncertain_low_mass: Int = 0,
+  uncertain_high_mass: Int = 0,
+  outside: Int = 0,
+  outside_volume: Int = 0,
+}
+
+// What a reading should add. A liter at one gram per cubic meter is a milligram.
+spec fn amounts_due(reading: Reading, outcome: Outcome) -> Amounts {
+  liters = reading.volume.units
+  match outcome {
+    :converted(cell, density) => Amounts {
+      converted: 1,
+      old_mass: liters * blend.old_result(cell, reading.point()),
+      new_mass: liters * density.units,
+    }
+    :uncertain(cell) => {
+      [a, b, c, d] = cell.densities
+      Amounts {
+        uncertain: 1,
+        uncertain_volume: liters,
+        uncertain_old_mass: liters * blend.old_result(cell, reading.point()),
+        uncertain_low_mass: liters * min(min(a, b), min(c, d)).units,
+        uncertain_high_mass: liters * max(max(a, b), max(c, d)).units,
+      }
+    }
+    :outside => Amounts { outside: 1, outside_volume: liters }
+  }
+}
+
+// A day or a cell that had no totals yet starts from zero.
+spec fn growth(earlier: Totals?, after: Totals) -> Amounts {
+  before = earlier else Totals {}
+  Amounts {
+    converted: after.converted - before.converted,
+    old_mass: after.old_mass - before.old_mass,
+    new_mass: after.new_mass - before.new_mass,
+    uncertain: after.uncertain - before.uncertain,
+    uncertain_volume: after.uncertain_volume - before.uncertain_volume,
+    uncertain_old_mass: after.uncertain_old_mass - before.uncertain_old_mass,
+    uncertain_low_mass: after.uncertain_low_mass - before.uncertain_low_mass,
+    uncertain_high_mass: after.uncertain_high_mass - before.uncertain_high_mass,
+    outside: after.outside - before.outside,
+    outside_volume: after.outside_volume - before.outside_volume,
   }
 }
