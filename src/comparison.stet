@@ -21,12 +21,31 @@ pub type Comparison {
   claim @total.old_mass == @days.values().sum(day => day.old_mass)
   claim @total.new_mass == @days.values().sum(day => day.new_mass)
 
+  // And so do the figures that were left out.
+  claim @total.uncertain_volume == @days.values().sum(day => day.uncertain_volume)
+  claim @total.uncertain_old_mass == @days.values().sum(day => day.uncertain_old_mass)
+  claim @total.uncertain_low_mass == @days.values().sum(day => day.uncertain_low_mass)
+  claim @total.uncertain_high_mass == @days.values().sum(day => day.uncertain_high_mass)
+  claim @total.outside_volume == @days.values().sum(day => day.outside_volume)
+
+  // What the old lookup booked for uncertain readings is between their low and high figures.
+  claim is_bracketed(@total)
+  claim every _, day in @days { is_bracketed(day) }
+
   // The touched cells account for the whole change, and for every uncertain reading.
   claim @total.new_mass - @total.old_mass
     == @touched_cells.values().sum(cell => cell.new_mass - cell.old_mass)
   claim @total.uncertain == @touched_cells.values().sum(cell => cell.uncertain)
 
-pub fn Comparison.new() -> Comparison { Comparison {} }
+pub spec fn is_bracketed(totals: Totals) -> Bool {
+  0 <= totals.uncertain_low_mass <= totals.uncertain_old_mass <= totals.uncertain_high_mass
+}
+
+pub fn Comparison.new() -> Comparison {
+  claim result.total == Totals {} and result.days.is_empty() and result.touched_cells.is_empty()
+
+  Comparison {}
+}
 
 // `old_density` is the C lookup's answer for this reading.
 pub fn Comparison.add(edit self, lookup: Lookup, reading: Reading, old_density: Density?) {
@@ -65,6 +84,7 @@ pub fn Comparison.add(edit self, lookup: Lookup, reading: Reading, old_density: 
   }
 
   share = totals_for(reading.volume, outcome, old_density)
+  prove is_bracketed(share)
   @total.add(share)
   @days.get_or_insert(reading.date(), Totals {}).add(share)
   if outcome is :converted(cell, _) | :uncertain(cell) and lookup.is_touched(cell) {
