@@ -14,9 +14,19 @@ pub fn report(lookup: Lookup, comparison: Comparison) -> Text {
 // is still listed, since it may have added to one day what it took from another.
 fn responsible_cells(comparison: Comparison) -> List<CellId> {
   claim is_permutation(result, comparison.touched_cells.keys())
+  claim result.sum(id => change_in(comparison, id))
+    == comparison.total.new_mass - comparison.total.old_mass
+  claim every i in 1..result.size {
+    change_in(comparison, result[i - 1]).abs() >= change_in(comparison, result[i]).abs()
+  }
 
   cells = comparison.touched_cells
   cells.keys().sorted_by(id => (-cells[id].change().abs(), id.row, id.column))
+}
+
+spec fn change_in(comparison: Comparison, id: CellId) -> Int {
+  cell = comparison.touched_cells.get(id) else return 0
+  cell.new_mass - cell.old_mass
 }
 
 fn ranking(grid: Grid, comparison: Comparison, ranked: [CellId]) -> Text {

@@ -83,6 +83,8 @@ pub fn Lookup.new(take grid: Grid, take curve: Boundary, tolerance: Tolerance) -
 pub type Outcome = converted(Cell, Density) | uncertain(Cell) | outside
 
 pub fn Lookup.convert(self, point: Point) -> Outcome {
+  // Every reading gets an outcome, however wild its figures are.
+  claim never panics
   claim (result is :outside) == not @grid.region().holds(point)
 
   // A density is always a blend of the sources in the reading's own cell.
