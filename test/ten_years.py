@@ -1,11 +1,13 @@
 #!/usr/bin/env python3
-"""Runs ten years of made-up readings, and checks compare's report against convert's rows."""
+"""Runs ten years of made-up readings, and checks compare's report against a model and convert."""
 import csv
 import os
 import subprocess
 from collections import Counter
 from decimal import ROUND_HALF_UP, Decimal
 from pathlib import Path
+
+from model import Model, check_report
 
 SAMPLE = Path(__file__).resolve().parent.parent / "sample"
 FILES = [SAMPLE / "table.csv", SAMPLE / "boundary.csv", "readings.csv"]
@@ -18,6 +20,9 @@ def run(*arguments):
 
 Path("readings.csv").write_text(run("sample", "--days", str(DAYS)))
 
+report = run("compare", *FILES)
+check_report(report, Model(*FILES[:2]).report("readings.csv"))
+
 counts, kilograms = Counter(), Counter()
 for row in csv.DictReader(run("convert", *FILES).splitlines()):
     for label in (row["time"][:10], "Total"):
@@ -27,7 +32,7 @@ for row in csv.DictReader(run("convert", *FILES).splitlines()):
 
 tonnage, _, cells, _ = (
     [line.split() for line in section.splitlines()[2:]]
-    for section in run("compare", *FILES).split("\n\n")
+    for section in report.split("\n\n")
 )
 assert len(tonnage) == DAYS + 1
 for label, readings, *by_status, _, new, _ in tonnage:
