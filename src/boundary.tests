@@ -53,3 +53,12 @@ test "a curve that's cut short is refused, unless the table stops there too" {
   expect Boundary(points[..2], table_region) fails :ends_early
   expect Boundary(points[..2], Region { ..table_region, hot: 20 }).points.size == 2
 }
+
+test "30.9 °C counts as the critical point, and anything less doesn't" {
+  last = CurvePoint { temperature: 30.9, pressure: 7400 }
+  expect Boundary([points[0], last], table_region) succeeds
+  expect Boundary(
+    [points[0], CurvePoint { ..last, temperature: 30.89 }],
+    table_region,
+  ) fails :ends_early
+}

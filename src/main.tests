@@ -146,6 +146,43 @@ test "a bad reading stops the run, and its line is named" with scenarios {
   expect_refused("readings", readings_header + row, problem)
 }
 
+test "a bad row after good ones leaves no report, and only the rows before it" with scenarios {
+  with_tool(() => {
+    good = "2027-01-01T08:00:00Z,5500,5,10\n"
+    input = readings_header + good + "2027-01-01T09:00:00Z,5500,5,-1\n" + good
+    stderr = "density: standard input: volume_m3: must be at least 0, on line 3\n"
+    expect run_command("compare table curve -", input: input)
+      == CommandResult { exit_code: 1, stderr }
+
+    stdout = run_command("convert table curve -", input: readings_header + good).stdout
+    expect run_command("convert table curve -", input: input)
+      == CommandResult { exit_code: 1, stdout, stderr }
+  })
+}
+
+// What a row ends with: its note, and then whatever comes before the next row.
+table RowEnd | text: Str {
+  plain      | "ok\n"
+  windows    | "\r\n"
+  blank_line | "\n\n"
+  two_lines  | "\"two\nlines\"\n"
+  quoted_row | "\"see\n2027-01-01T00:00:00Z,5500,5,1,\n\"\n"
+}
+
+type RowEnds = List<RowEnd> where it.size <= 8
+
+test "each row is counted once, however it ends" (ends: RowEnds, is_trimmed: Bool) with scenarios {
+  rows = ends.map(end => "2027-01-01T00:00:00Z,5500,5,1,{end.text}")
+  whole = "{readings_header.trim()},note\n{rows.join("")}"
+  input = if is_trimmed { whole.trim() } else { whole[..] }
+  with_tool(() => {
+    expect run_command("convert table curve -", input: input).stdout.lines().size == 1 + ends.size
+    report = run_command("compare table curve -", input: input).stdout
+    total = report.lines().first_where(line => line.starts_with("Total")) else ""
+    expect total.words().get(1) == "{ends.size}"
+  })
+}
+
 test "a file without a header isn't taken for one without readings" with scenarios {
   contents = each("", "2027-01-01T00:00:00Z,5500,5,1\n")
   expect_refused("readings", contents, "the header has no column time")
@@ -154,6 +191,30 @@ test "a file without a header isn't taken for one without readings" with scenari
 test "a table with a gap is refused" with scenarios {
   contents = table_header + "4000,0,920\n4000,10,110\n5000,0,930\n"
   expect_refused("table", contents, "the table has no entry for 5000.0 kPa and 10.00 °C")
+}
+
+test "a table that's too small, repeats an entry or could overflow the C code is refused"
+    with scenarios {
+  (rows, problem) = each(
+    ("4000,0,920", "the table needs at least two pressures and two temperatures"),
+    ("4000,0,920\n4000.0,0,921", "the table has two entries for 4000.0 kPa and 0.00 °C"),
+    ("-0.1,0,920", "pressure_kpa: must be 0 to 1000000, on line 2"),
+    ("1000000.1,0,920", "pressure_kpa: must be 0 to 1000000, on line 2"),
+    ("4000,-273.16,920", "temperature_c: must be -273.15 to 1000, on line 2"),
+    ("4000,1000.01,920", "temperature_c: must be -273.15 to 1000, on line 2"),
+    ("4000,0,-0.001", "density_kg_m3: must be 0 to 2000, on line 2"),
+    ("4000,0,2000.001", "density_kg_m3: must be 0 to 2000, on line 2"),
+  )
+  expect_refused("table", table_header + rows, problem)
+}
+
+test "a curve that's a lone point, falls or starts late is refused" with scenarios {
+  (points, problem) = each(
+    ("0,3500", "the curve needs at least two points"),
+    ("0,3500\n20,3400\n31,7400", "pressure and temperature don't both rise at 20.00 °C"),
+    ("0.01,3500\n20,5700\n31,7400", "the curve starts above the table's lowest temperature"),
+  )
+  expect_refused("curve", curve_header + points, problem)
 }
 
 test "a curve that's cut short is refused" with scenarios {
