@@ -182,6 +182,7 @@ fn check_point(world: World, lookup: Lookup, old_table: OldTable, p: Int, t: Int
 }
 
 test "every point of a tiny table agrees with the model, and with the C code" (seed: u64) {
+  set_time_limit(120s)
   var rng = random.new(seed)
   world = World(edit rng, 4, 4)
   lookup = world.lookup()
