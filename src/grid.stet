@@ -61,13 +61,8 @@ pub fn Grid.new(entries: [Entry]) -> Grid {
   }
 
   var densities = Map<Point, Density>()
-  for at, entry in entries {
+  for entry in entries {
     invariant every point, density in densities { gives(entries, point, density) }
-
-    invariant every i in 0..at { densities.has(entries[i].point()) }
-    invariant every i in 0..at {
-      every j in 0..i { entries[i].point() != entries[j].point() }
-    }
 
     if densities.has(entry.point()) { fail GridProblem.repeated(entry.point()) }
     densities[entry.point()] = entry.density

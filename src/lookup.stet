@@ -197,7 +197,6 @@ pub proof fn touched_means_met(lookup: Lookup, id: CellId) {
 
   // No cell is colder than the table, and so none is colder than the curve.
   prove lookup.grid.temperatures[0] <= lookup.grid.temperatures[id.column + 1]
-  prove cell.corners()[1].temperature == lookup.grid.temperatures[id.column + 1]
   boundary.touches_means_meets(lookup.boundary, cell.region())
 }
 

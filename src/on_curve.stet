@@ -56,34 +56,21 @@ proof fn height_agrees_with_spot(boundary: Boundary, spot: Spot, point: Point) {
   from = boundary.points[spot.piece]
   to = boundary.points[spot.piece + 1]
   next = boundary.points_up_to(point.temperature)
+
+  // The spot is between the two ends of its piece.
   prove rises(from, to)
-  points_rise(boundary, 0, spot.piece)
-  points_rise(boundary, spot.piece + 1, boundary.points.size - 1)
   is_between_neighbors(boundary, point)
   prove if higher <= 0 { point.pressure >= from.pressure }
-  prove if higher < 0 { point.pressure > from.pressure }
-  prove if higher >= 0 { point.pressure <= to.pressure }
-  prove if higher > 0 { point.pressure < to.pressure }
   prove if hotter >= 0 { point.temperature <= to.temperature }
-  prove if hotter > 0 { point.temperature < to.temperature }
-  prove if hotter <= 0 { point.temperature >= from.temperature }
   if next == spot.piece + 1 {
+    // The point is over the same piece, where its height can be worked out from the spot.
     run = to.temperature.units - from.temperature.units
     rise = to.pressure.units - from.pressure.units
     prove height * spot.out_of == hotter * rise - higher * run
   } else if next <= spot.piece {
-    points_rise(boundary, next, spot.piece)
-    prove point.temperature < from.temperature
-    prove hotter > 0
+    points_rise(boundary, next, spot.piece)  // The point is over a colder piece,
   } else {
-    points_rise(boundary, spot.piece + 1, next - 1)
-    prove point.temperature >= to.temperature
-    prove hotter <= 0
-    prove if hotter == 0 {
-      spot.along == spot.out_of and point.temperature == to.temperature
-    }
-
-    prove if hotter == 0 { next == spot.piece + 2 }
+    points_rise(boundary, spot.piece + 1, next - 1)  // or over a hotter one.
   }
 }
 
@@ -114,11 +101,11 @@ proof fn enters(boundary: Boundary, region: Region) {
     min(boundary.points_up_to(region.hot), boundary.points.size - 1),
     boundary.points.size - 1,
   )
-  prove boundary.has(spot)
+
+  // These three corners' heights keep the spot within all four edges.
   height_agrees_with_spot(boundary, spot, top)
   height_agrees_with_spot(boundary, spot, bottom)
   height_agrees_with_spot(boundary, spot, far)
-  prove boundary.is_in(spot, region)
 }
 
 spec fn Boundary.spot_at_temperature(self, temperature: Temperature) -> Spot {
