@@ -3,6 +3,8 @@
 ## Open questions
 - **Is a reading uncertain if it's near the boundary, but in a cell that the boundary doesn't touch?** The spec asks both to mark readings that are too close to call, and for such cells to give exactly the old result. The second wins here, so that reading is converted, however wide the tolerances are.
 - **How close is too close to call?** The spec gives no figure. It's taken to mean that the curve passes within the gauges' tolerances of the reading. The defaults, 25 kPa and 0.25 °C, are guesses, and the site should give its own.
+- **Is a reading too close to call if a thermometer's error could take it past an end of the curve?** Only the curve that's given counts. The sample's starts at the table's edge, -10 °C, so 2620 kPa there is converted as gas, though the real boundary at -10.25 °C is within 25 kPa of it. The same goes for a curve that stops at the table's hot edge, short of the critical point. To close that gap, the site should give a curve that runs past the table by the temperature tolerance.
+- **May a liquid or gas reading be blended with supercritical entries?** It is in a cell that the curve doesn't touch, since that has to give the old result. Just above the critical point, those entries can be as light as a gas: the sample blends 661 kg/m³ at 7500 kPa and 30 °C with 274 kg/m³ at 35 °C.
 - **What mass should be booked for an uncertain reading?** None is. Such readings are left out of both the old and the new tonnage, so that the two compare like with like, and are reported apart.
 - **Are two rows with the same time one reading or two?** Two, since they may come from two meters.
 - **Can the meter run backward?** It's assumed not to, and a negative volume is refused.
@@ -14,6 +16,10 @@
 4. In a cell that the boundary touches, a reading that's too close to call is marked, and never given a density.
 5. Every reading is counted once, as converted, uncertain or outside the table.
 6. The cells on the map account for the whole difference between the old tonnage and the new.
+7. A cell is touched only if the curve really meets it.
+8. In a table and a curve that are accepted, no entry called gas has a liquid's density, nor the reverse.
+9. A reading's mass is its volume times its density, and goes to its own day and cell. The days add up to the totals, including what's left out.
+10. The uncertain readings' old tonnage is between their low and high figures.
 
 ## Other rules
 - The curve runs straight between its points, and has to rise. Unless it spans the table, it has to reach 30.9 °C. Its last point is taken as the critical point: anything hotter is gas below that pressure, and supercritical otherwise.
