@@ -94,6 +94,18 @@ test "each tolerance widens what's uncertain" with scenarios {
   })
 }
 
+// The real boundary is at 2629.8 kPa at -10.25 °C, and at 3066.7 kPa at -4.75 °C.
+test "a reading is uncertain if the boundary is near it just past an end of the curve"
+    with scenarios {
+  input = readings_header + "2027-01-01T00:00:00Z,{each("2620,-10", "3080,-5")},1"
+  with_tool(() => {
+    entries = "2500,-10,65.6\n2500,-5,62.7\n3500,-10,987.6\n3500,-5,958.9"
+    write_file("table", table_header + entries)
+    write_file("curve", curve_header + "-10,2648.6\n-5,3045.8")
+    expect run_command("convert table curve -", input: input).stdout.ends_with(",uncertain,,,\n")
+  })
+}
+
 test "columns are found by name, in a spreadsheet's export" with scenarios {
   with_tool(() => {
     input = "\u{feff}volume_m3,note, time,temperature_c,pressure_kpa\r\n\r\n"
