@@ -213,13 +213,20 @@ pub proof fn too_close_means_within_tolerance(lookup: Lookup, point: Point) {
 }
 
 // If a reading is converted in a touched cell, no error within the tolerances could have put it on
-// the wrong side.
-pub proof fn survives_gauge_error(lookup: Lookup, measured: Point, actual: Point) {
+// the wrong side, however the real boundary goes on past the ends of the curve that was given.
+pub proof fn survives_gauge_error(
+  lookup: Lookup,
+  real: Boundary,
+  skipped: Int,
+  measured: Point,
+  actual: Point,
+) {
+  require real.extends(lookup.boundary, skipped)
   require (actual.pressure - measured.pressure).abs() <= lookup.tolerance.pressure
   require (actual.temperature - measured.temperature).abs() <= lookup.tolerance.temperature
 
   claim if lookup.convert(measured) is :converted(cell, _) and lookup.is_touched(cell) {
-    not clashes(lookup.boundary.phase(measured), lookup.boundary.phase(actual))
+    not clashes(lookup.boundary.phase(measured), real.phase(actual))
   }
 
   if lookup.grid.region().holds(measured) and not lookup.is_too_close(measured) {

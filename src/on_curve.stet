@@ -35,6 +35,15 @@ pub spec fn Boundary.meets(self, region: Region) -> Bool {
   any spot: Spot { @has(spot) and @is_in(spot, region) }
 }
 
+// This curve has `skipped` points of its own, and then all of the given one's. It may have more
+// after those, unless they've reached the critical point.
+pub spec fn Boundary.extends(self, given: Boundary, skipped: Int) -> Bool {
+  size = given.points.size
+  0 <= skipped <= @points.size - size
+    and (every i in 0..size { @points[skipped + i] == given.points[i] })
+    and (given.points[size - 1].temperature < 30.9 or skipped + size == @points.size)
+}
+
 // A point that's higher and colder than a spot is above the curve, and one that's lower and hotter
 // is below it.
 proof fn height_agrees_with_spot(boundary: Boundary, spot: Spot, point: Point) {
