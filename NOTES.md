@@ -3,7 +3,7 @@
 ## Open questions
 - **Is a reading uncertain if it's near the boundary, but in a cell that the boundary doesn't touch?** The spec asks both to mark readings that are too close to call, and for such cells to give exactly the old result. The second wins here, so that reading is converted, however wide the tolerances are.
 - **How close is too close to call?** The spec gives no figure. It's taken to mean that the curve passes within the gauges' tolerances of the reading. The defaults, 25 kPa and 0.25 °C, are guesses, and the site should give its own.
-- **Is a reading too close to call if a thermometer's error could take it past an end of the curve?** Only the curve that's given counts. The sample's starts at the table's edge, -10 °C, so 2620 kPa there is converted as gas, though the real boundary at -10.25 °C is within 25 kPa of it. The same goes for a curve that stops at the table's hot edge, short of the critical point. To close that gap, the site should give a curve that runs past the table by the temperature tolerance.
+- **Is a reading too close to call if a thermometer's error could take it past an end of the curve?** In a touched cell it is, if any rising boundary could be within its tolerances there. That's the safe choice, and it marks some readings that a longer curve would show to be clear. The alternative is to refuse a curve that doesn't run past the table by the temperature tolerance.
 - **May a liquid or gas reading be blended with supercritical entries?** It is in a cell that the curve doesn't touch, since that has to give the old result. Just above the critical point, those entries can be as light as a gas: the sample blends 661 kg/m³ at 7500 kPa and 30 °C with 274 kg/m³ at 35 °C.
 - **What mass should be booked for an uncertain reading?** None is. Such readings are left out of both the old and the new tonnage, so that the two compare like with like, and are reported apart.
 - **Are two rows with the same time one reading or two?** Two, since they may come from two meters.

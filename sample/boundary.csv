@@ -1,4 +1,5 @@
 temperature_c,pressure_kpa
+-11,2573.9
 -10,2648.6
 -9,2724.8
 -8,2802.6

@@ -134,6 +134,17 @@ pub fn Boundary.touches(self, region: Region) -> Bool {
     and @height_above(Point(region.low, region.hot)) <= 0
 }
 
+// Whether the real boundary could meet the region past an end of the curve. All that's known of it
+// there is that it rises, and that it stops at the critical point.
+pub fn Boundary.could_continue_into(self, region: Region) -> Bool {
+  start = @points[0]
+  end = @end()
+  (region.cold < start.temperature and region.low < start.pressure)
+    or (end.temperature < least_critical_temperature
+      and region.hot > end.temperature
+      and region.high > end.pressure)
+}
+
 // `touches` looks at just two corners, but it's true exactly when some spot on the curve is in the
 // region. That leaves out a region that's wholly colder than the curve.
 pub proof fn touches_means_meets(boundary: Boundary, region: Region) {

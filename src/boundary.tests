@@ -38,6 +38,22 @@ test "the curve touches nothing past the critical point" {
   expect not curve().touches(Region { low: 7400.1, high: 8000, cold: 30, hot: 35 })
 }
 
+test "the boundary could continue lower and colder than the curve's first point" {
+  region = Region { low: 3499.9, high: 3499.9, cold: -0.01, hot: 0 }
+  expect curve().could_continue_into(region)
+  expect not curve().could_continue_into(Region { ..region, cold: 0 })
+  expect not curve().could_continue_into(Region { ..region, low: 3500, high: 3500 })
+}
+
+test "it could continue higher and hotter than the last, unless that's the critical point" {
+  short = Boundary(points[..2], Region { ..table_region, hot: 20 })
+  region = Region { low: 5700.1, high: 5700.1, cold: 20, hot: 20.01 }
+  expect short.could_continue_into(region)
+  expect not short.could_continue_into(Region { ..region, hot: 20 })
+  expect not short.could_continue_into(Region { ..region, low: 5700, high: 5700 })
+  expect not curve().could_continue_into(Region { low: 7500, high: 8000, cold: 30, hot: 35 })
+}
+
 test "a curve has to rise" {
   extra = each(
     CurvePoint { temperature: 20, pressure: 5800 },

@@ -121,7 +121,10 @@ pub fn Lookup.is_touched(self, cell: Cell) -> Bool { @boundary.touches(cell.regi
 // This is only asked in a touched cell. A supercritical reading there is beside the critical point,
 // where density changes fastest and the curve no longer says which entries are like it.
 fn Lookup.is_too_close(self, point: Point) -> Bool {
-  @boundary.touches(@tolerance.around(point)) or @boundary.phase(point) is :supercritical
+  possible = @tolerance.around(point)
+  @boundary.touches(possible)
+    or @boundary.could_continue_into(possible)
+    or @boundary.phase(point) is :supercritical
 }
 
 fn Lookup.corner_phase(self, cell: Cell, corner: Int) -> Phase {
@@ -200,16 +203,17 @@ pub proof fn touched_means_met(lookup: Lookup, id: CellId) {
   boundary.touches_means_meets(lookup.boundary, cell.region())
 }
 
-// A reading in the table is too close to call exactly when the curve passes within the tolerances
-// of it, or it's supercritical.
+// A reading in the table is too close to call if the curve passes within the tolerances of it, or
+// it's supercritical. No other is, unless a thermometer's error could take it past the curve's end.
 pub proof fn too_close_means_within_tolerance(lookup: Lookup, point: Point) {
   require lookup.grid.region().holds(point)
 
-  claim lookup.is_too_close(point)
-    == (lookup.boundary.meets(lookup.tolerance.around(point))
-      or lookup.boundary.phase(point) is :supercritical)
+  spec possible = lookup.tolerance.around(point)
+  spec is_close = lookup.boundary.meets(possible) or lookup.boundary.phase(point) is :supercritical
+  claim if is_close { lookup.is_too_close(point) }
+  claim if lookup.boundary.covers(possible) { lookup.is_too_close(point) == is_close }
 
-  boundary.touches_means_meets(lookup.boundary, lookup.tolerance.around(point))
+  boundary.touches_means_meets(lookup.boundary, possible)
 }
 
 // If a reading is converted in a touched cell, no error within the tolerances could have put it on
@@ -233,6 +237,7 @@ pub proof fn survives_gauge_error(
     possible = lookup.tolerance.around(measured)
     boundary.untouched_is_unmixed(lookup.boundary, possible, measured, actual)
     boundary.untouched_is_unmixed(lookup.boundary, possible, actual, measured)
+    boundary.extending_keeps_phase(lookup.boundary, real, skipped, possible, actual)
   }
 }
 

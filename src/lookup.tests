@@ -153,7 +153,11 @@ fn World.summary(self, p: Int, t: Int) -> Text {
   (low, high) = interval(@pressures, p) else return "outside"
   (cold, hot) = interval(@temperatures, t) else return "outside"
   is_touched = @meets(low, high, cold, hot)
-  is_near = @meets(p - @tolerance.0, p + @tolerance.0, t - @tolerance.1, t + @tolerance.1)
+  (dp, dt) = @tolerance
+
+  // These curves all end at the critical point, so only the boundary's colder part is unknown.
+  is_near =
+    @meets(p - dp, p + dp, t - dt, t + dt) or (p - dp < @curve[0].0 and t - dt < @curve[0].1)
   if is_touched and (is_near or @phase(p, t) is :supercritical) { return "uncertain" }
 
   var sum = 0, total = 0

@@ -117,6 +117,66 @@ proof fn enters(boundary: Boundary, region: Region) {
   height_agrees_with_spot(boundary, spot, far)
 }
 
+// If the curve neither touches a region nor could continue into it, a longer curve changes no
+// phase there.
+pub proof fn extending_keeps_phase(
+  given: Boundary,
+  longer: Boundary,
+  skipped: Int,
+  region: Region,
+  point: Point,
+) {
+  require longer.extends(given, skipped) and region.holds(point)
+  require region.cold <= given.end().temperature or given.end().temperature >= 30.9
+  require not given.touches(region) and not given.could_continue_into(region)
+
+  claim longer.phase(point) == given.phase(point)
+
+  if point.temperature < given.points[0].temperature {
+    // The point is higher than the curve's start, so it's liquid by either curve.
+    start = Spot { piece: 0, along: 0, out_of: 1 }
+    untouched_is_unmixed(given, region, point, point)
+    prove point.pressure > given.points[0].pressure
+    curves_share_spot(given, longer, skipped, start, point)
+  } else if point.temperature <= given.end().temperature {
+    curves_share_spot(given, longer, skipped, given.spot_at_temperature(point.temperature), point)
+  } else if given.end().temperature < 30.9 {
+    // The region is lower than the curve's end, or it would hold it. So it's gas by either curve.
+    end = Spot { piece: given.points.size - 2, along: 1, out_of: 1 }
+    height_agrees_with_spot(given, end, Point(region.high, region.cold))
+    height_agrees_with_spot(given, end, Point(region.low, region.hot))
+    prove point.pressure < given.end().pressure
+    curves_share_spot(given, longer, skipped, end, point)
+  } else {
+    prove longer.end() == given.end()
+  }
+}
+
+// A spot on a curve is on any longer one too, so it puts a point on the same side of both.
+proof fn curves_share_spot(
+  given: Boundary,
+  longer: Boundary,
+  skipped: Int,
+  spot: Spot,
+  point: Point,
+) {
+  require longer.extends(given, skipped) and given.has(spot)
+
+  spec higher = given.higher_by(spot, point.pressure)
+  spec hotter = given.hotter_by(spot, point.temperature)
+  claim if hotter == 0 or (higher < 0 and hotter > 0) or (higher > 0 and hotter < 0) {
+    longer.phase(point) == given.phase(point)
+  }
+
+  same = Spot { ..spot, piece: skipped + spot.piece }
+  prove longer.points[same.piece] == given.points[spot.piece]
+  prove longer.points[same.piece + 1] == given.points[spot.piece + 1]
+  prove longer.higher_by(same, point.pressure) == higher
+  prove longer.hotter_by(same, point.temperature) == hotter
+  height_agrees_with_spot(given, spot, point)
+  height_agrees_with_spot(longer, same, point)
+}
+
 spec fn Boundary.spot_at_temperature(self, temperature: Temperature) -> Spot {
   claim if @points[0].temperature <= temperature <= @points[@points.size - 1].temperature {
     @has(result) and @hotter_by(result, temperature) == 0

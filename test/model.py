@@ -49,6 +49,13 @@ class Model:
         cold, hot = max(cold, self.curve[0][0]), min(hot, self.curve[-1][0])
         return cold <= hot and self.boiling(cold) <= high and self.boiling(hot) >= low
 
+    def may_meet(self, low, high, cold, hot):
+        """Counts wherever a rising boundary could go past the curve's ends, too."""
+        (first_t, first_p), (last_t, last_p) = self.curve[0], self.curve[-1]
+        is_before = cold < first_t and low < first_p
+        is_after = last_t < 3090 and hot > last_t and high > last_p
+        return is_before or is_after or self.meets(low, high, cold, hot)
+
     @cache
     def is_touched(self, cell):
         return self.meets(*cell)
@@ -74,7 +81,7 @@ class Model:
         old = new = self.mean(cell, corners, p, t)
         if self.is_touched(cell):
             (dp, dt), phase = self.tolerance, self.phase(p, t)
-            if phase == "supercritical" or self.meets(p - dp, p + dp, t - dt, t + dt):
+            if phase == "supercritical" or self.may_meet(p - dp, p + dp, t - dt, t + dt):
                 entries = [self.densities[corner] for corner in corners]
                 return cell, {
                     "uncertain": 1, "uncertain liters": liters, "uncertain old": liters * old,
