@@ -114,6 +114,15 @@ test "columns are found by name, in a spreadsheet's export" with scenarios {
   })
 }
 
+test "extra columns may share a name, as in a logger's export" with scenarios {
+  with_tool(() => {
+    input = "time,pressure_kpa,quality,temperature_c,quality,volume_m3,quality\n"
+      + "2027-01-01T00:00:00Z,5500,good,5,good,2,good\n"
+    result = run_command("convert table curve -", input: input)
+    expect result.stderr == "" and result.stdout.ends_with(",1805.000\n")
+  })
+}
+
 test "made-up readings repeat with their seed, and are of every kind" with scenarios {
   with_tool(() => {
     input = run_command("sample --days 3").stdout
