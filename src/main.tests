@@ -1,5 +1,5 @@
 // These tests run the real main on a simulated machine, with the table and curve in fixtures.tests.
-import server/scenarios { CommandResult, run_command, write_file }
+import server/scenarios { CommandResult, read_file, run_command, write_file }
 import ./fixtures
 
 const table_header = "pressure_kpa,temperature_c,density_kg_m3\n"
@@ -120,6 +120,52 @@ test "extra columns may share a name, as in a logger's export" with scenarios {
       + "2027-01-01T00:00:00Z,5500,good,5,good,2,good\n"
     result = run_command("convert table curve -", input: input)
     expect result.stderr == "" and result.stdout.ends_with(",1805.000\n")
+  })
+}
+
+table Heading | text: Str {
+  empty       | ""
+  blank       | " "
+  quality     | "quality"
+  padded      | " quality"
+  similar     | "pressure"
+}
+
+data Extra { heading: Heading, place: u8 }
+type Extras = List<Extra> where it.size <= 5
+
+// Adds a column of 7s to a file, which would pass for a figure if it were read.
+fn add_column(file: Str, heading: Str, place: Int) {
+  contents = read_file(file) else panic("with_tool wrote it")
+  var widened = ""
+  for index, line in contents.lines() {
+    var cells = line.split(',').list()
+    cells.insert(place % (cells.size + 1), if index == 0 { heading } else { "7" })
+    widened.add("{cells.join(",")}\n")
+  }
+
+  write_file(file, widened)
+}
+
+test "extra columns change nothing, in any of the files" (extras: Extras) with scenarios {
+  with_tool(() => {
+    plain = run_command("convert table curve readings")
+    for file in ["table", "curve", "readings"] {
+      for extra in extras { add_column(file, extra.heading.text, extra.place) }
+    }
+
+    expect run_command("convert table curve readings") == plain
+  })
+}
+
+test "a column that's needed can't be given twice" with scenarios {
+  file = each("table", "curve", "readings")
+  heading = each("pressure_kpa", " pressure_kpa")
+  place = each(0..3)
+  with_tool(() => {
+    add_column(file, heading, place)
+    result = run_command("convert table curve readings")
+    expect result.exit_code == 1 and result.stdout.lines().size <= 1
   })
 }
 
