@@ -28,6 +28,6 @@
 - A curve that makes an entry liquid at 467.6 kg/m³ or less, or gas at that density or more, is refused.
 - A table or a curve may run from 0 to 1,000,000 kPa and from -273.15 to 1000 °C, with densities up to 2000 kg/m³, so that the C code can't overflow. A reading beyond those, such as a failed gauge's -9999, is just outside the table.
 - A row that can't be read, or has too many decimal places, stops the run. `compare` then prints no report, and `convert` has printed only the rows before it.
-- Rows may come in any order, and extra columns are ignored.
+- Rows may come in any order, and extra columns are ignored, even if they share a name. A column that's needed may appear only once.
 - Days are in UTC, and a reading's whole volume goes to the day of its time. A day with no readings has no row.
 - Densities are rounded to 0.001 kg/m³, halves up. Masses are added exactly and rounded only when printed, so a printed column may not quite add up to its total.

@@ -35,31 +35,49 @@ fn read_records<T: csv.Csv + Owned + Copy>(file: cli.File) -> List<T> {
 }
 
 fn each_record<T: csv.Csv + Owned, E>(take input: io.Reader, handle: fn(T) fails E) {
-  file = copy input.name
-  var rows = csv.named_line_reader(',')
+  // Extra columns may share a name, and check_header sees that those we need don't.
+  var rows = csv.named_line_reader_with(csv.Options {
+    header_rules: csv.HeaderRules { duplicate_names: :first },
+  })
+
+  // The header is checked even with no rows, since it might really be a lone reading.
+  var has_row = next_row(edit input, edit rows)
+  check_header<T>(input.name, rows.names)
+  while has_row {
+    record = rows.decode<T>(csv.RecordOptions { trim_cells: true }) catch e {
+      fail BadInput { file: input.name, problem: "{e}" }
+    }
+
+    handle(record)
+    has_row = next_row(edit input, edit rows)
+  }
+}
+
+// Returns false at the end of the input.
+fn next_row(edit input: io.Reader, edit rows: csv.LineReader) -> Bool {
   loop {
     line = input.read_line()
     step = if line is some(bytes) { rows.add_line(bytes) } else { rows.end() }
     match step {
-      :row => {
-        record = rows.decode<T>(csv.RecordOptions { trim_cells: true }) catch e {
-          fail BadInput { file, problem: "{e}" }
-        }
-
-        handle(record)
-      }
+      :row => return true
       :invalid(kind) => fail BadInput {
-        file,
+        file: input.name,
         problem: "line {rows.error_line()}: {kind.message()}",
       }
-      :need_input => if line is none { break }
+      :need_input => if line is none { return false }
     }
   }
+}
 
-  // With no rows, nothing has checked the header yet, and it might really be a lone reading.
+fn check_header<T: csv.Csv + Owned>(file: Str, names: [Text]) {
   for column in csv.column_names<T>() {
-    if not rows.names.any(name => name.trim() == column) {
+    count = names.count(name => name.trim() == column)
+    if count == 0 {
       fail BadInput { file, problem: "the header has no column {column}" }
+    }
+
+    if count > 1 {
+      fail BadInput { file, problem: "the header repeats the column {column}" }
     }
   }
 }

@@ -166,6 +166,7 @@ test "a column that's needed can't be given twice" with scenarios {
     add_column(file, heading, place)
     result = run_command("convert table curve readings")
     expect result.exit_code == 1 and result.stdout.lines().size <= 1
+    expect result.stderr == "density: {file}: the header repeats the column pressure_kpa\n"
   })
 }
 
