@@ -51,19 +51,23 @@ def true_density(kpa, celsius):
     return density
 
 
-def worst_errors(coldest, hottest):
-    """Converts readings near the curve, and returns the largest relative error in each phase."""
+def scattered(coldest, hottest):
     rng = random.Random(1)
-    readings = "time,pressure_kpa,temperature_c,volume_m3\n"
     for _ in range(3000):
         celsius = rng.uniform(coldest, hottest)
-        kpa = boiling_kpa(celsius) + rng.uniform(-600, 600)
+        yield boiling_kpa(celsius) + rng.uniform(-600, 600), celsius
+
+
+def worst_errors(points):
+    """Converts readings near the curve, and returns the largest relative error in each phase."""
+    readings = "time,pressure_kpa,temperature_c,volume_m3\n"
+    for kpa, celsius in points:
         readings += f"2027-01-01T00:00:00Z,{kpa:.1f},{celsius:.2f},1\n"
 
     command = [os.environ["PROGRAM"], "convert", SAMPLE / "table.csv", SAMPLE / "boundary.csv", "-"]
     output = subprocess.run(command, input=readings, text=True, stdout=subprocess.PIPE, check=True)
     rows = list(csv.DictReader(output.stdout.splitlines()))
-    assert len(rows) == 3000
+    assert len(rows) == len(points)
 
     worst = {"liquid": 0, "gas": 0}
     for row in rows:
@@ -79,7 +83,7 @@ def worst_errors(coldest, hottest):
 
 if __name__ == "__main__":
     # README.md quotes these limits. An entry of the wrong phase would be out by far more.
-    worst = worst_errors(-10, 25)
+    worst = worst_errors([*scattered(-10, 25), (3437, 0), (4997.9, 13.8)])
     assert worst["liquid"] < 0.04 and worst["gas"] < 0.17, worst
-    worst = worst_errors(25, 30.9)
+    worst = worst_errors([*scattered(25, 30.9), (7310.2, 30.98), (7402.5, 30.98)])
     assert worst["liquid"] < 0.12 and worst["gas"] < 0.20, worst
