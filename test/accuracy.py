@@ -10,6 +10,8 @@ import random
 import subprocess
 from pathlib import Path
 
+from model import Model
+
 SAMPLE = Path(__file__).resolve().parent.parent / "sample"
 CRITICAL_KELVIN, CRITICAL_KPA, CRITICAL_DENSITY = 304.1282, 7377.3, 467.6
 GAS_CONSTANT = 0.1889241  # kJ/(kg K)
@@ -58,6 +60,20 @@ def scattered(coldest, hottest):
         yield boiling_kpa(celsius) + rng.uniform(-600, 600), celsius
 
 
+def closest(coldest, hottest):
+    """The errors are largest where converted readings come closest to the curve. So for every
+    temperature, this gives those just clear of the tolerances, and any cell's edge that's nearer.
+    """
+    model = Model(SAMPLE / "table.csv", SAMPLE / "boundary.csv")
+    dp, dt = model.tolerance
+    for t in range(round(coldest * 100), round(hottest * 100) + 1):
+        below = math.ceil(model.boiling(t - dt) - dp) - 1
+        above = math.floor(model.boiling(min(t + dt, model.curve[-1][0])) + dp) + 1
+        edges = [p for line in model.pressures if below < line <= above for p in (line - 1, line)]
+        for p in [below, above, *edges]:
+            yield p / 10, t / 100
+
+
 def worst_errors(points):
     """Converts readings near the curve, and returns the largest relative error in each phase."""
     readings = "time,pressure_kpa,temperature_c,volume_m3\n"
@@ -83,7 +99,7 @@ def worst_errors(points):
 
 if __name__ == "__main__":
     # README.md quotes these limits. An entry of the wrong phase would be out by far more.
-    worst = worst_errors([*scattered(-10, 25), (3437, 0), (4997.9, 13.8)])
+    worst = worst_errors([*scattered(-10, 25), *closest(-10, 25)])
     assert worst["liquid"] < 0.04 and worst["gas"] < 0.17, worst
-    worst = worst_errors([*scattered(25, 30.9), (7310.2, 30.98), (7402.5, 30.98)])
+    worst = worst_errors([*scattered(25, 30.9), *closest(25, 30.98)])
     assert worst["liquid"] < 0.12 and worst["gas"] < 0.20, worst
