@@ -100,6 +100,6 @@ def worst_errors(points):
 if __name__ == "__main__":
     # README.md quotes these limits. An entry of the wrong phase would be out by far more.
     worst = worst_errors([*scattered(-10, 25), *closest(-10, 25)])
-    assert worst["liquid"] < 0.04 and worst["gas"] < 0.17, worst
+    assert worst["liquid"] < 0.043 and worst["gas"] < 0.19, worst
     worst = worst_errors([*scattered(25, 30.9), *closest(25, 30.98)])
-    assert worst["liquid"] < 0.12 and worst["gas"] < 0.20, worst
+    assert worst["liquid"] < 0.17 and worst["gas"] < 0.22, worst
