@@ -69,7 +69,7 @@ proof fn height_agrees_with_spot(boundary: Boundary, spot: Spot, point: Point) {
   // The spot is between the two ends of its piece.
   prove rises(from, to)
   is_between_neighbors(boundary, point)
-  prove if higher <= 0 { point.pressure >= from.pressure }
+  prove if higher <= 0 { point.pressure >= from.pressure }  // So its ends bound the point too.
   prove if hotter >= 0 { point.temperature <= to.temperature }
   if next == spot.piece + 1 {
     // The point is over the same piece, where its height can be worked out from the spot.
@@ -169,10 +169,6 @@ proof fn curves_share_spot(
   }
 
   same = Spot { ..spot, piece: skipped + spot.piece }
-  prove longer.points[same.piece] == given.points[spot.piece]
-  prove longer.points[same.piece + 1] == given.points[spot.piece + 1]
-  prove longer.higher_by(same, point.pressure) == higher
-  prove longer.hotter_by(same, point.temperature) == hotter
   height_agrees_with_spot(given, spot, point)
   height_agrees_with_spot(longer, same, point)
 }
