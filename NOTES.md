@@ -1,15 +1,7 @@
 # Notes
 
 ## Open questions
-- **Is a reading uncertain if it's near the boundary, but in a cell that the boundary doesn't touch?** The spec asks both to mark readings that are too close to call, and for such cells to give exactly the old result. The second wins here, so that reading is converted, however wide the tolerances are. The finer the table, the more this matters. Of the made-up readings that are within the tolerances of the boundary, 0.2% go unmarked with the sample table, and 60% with one of 20 kPa by 0.2 °C. The alternative is to mark them too.
-- **How close is too close to call?** The spec gives no figure. It's taken to mean that the curve passes within the gauges' tolerances of the reading. The defaults, 25 kPa and 0.25 °C, are guesses, and the site should give its own.
-- **Is a reading too close to call if a thermometer's error could take it past an end of the curve?** In a touched cell it is, if any rising boundary could be within its tolerances there. That's the safe choice, and it marks some readings that a longer curve would show to be clear. The alternative is to refuse a curve that doesn't run past the table by the temperature tolerance.
-- **May a liquid or gas reading be blended with supercritical entries?** It is in a cell that the curve doesn't touch, since that has to give the old result. Just above the critical point, those entries can be as light as a gas: the sample blends 661 kg/m³ at 7500 kPa and 30 °C with 274 kg/m³ at 35 °C. They can also be as dense as a liquid: with a column at 31 °C, gas at 7300 kPa there blends 253 with 611 and gets 468 kg/m³, where the truth is 322. A curve that stops at 30.9 °C allows the same from there on, which is short of the real critical point. The alternative is to mark the cells just past the curve's end as uncertain.
-- **What mass should be booked for an uncertain reading?** None is. Such readings are left out of both the old and the new tonnage, so that the two compare like with like, and are reported apart.
-- **Should the low and high figures bound an uncertain reading's true mass?** They don't, as they come from its own cell alone. If the curve only meets that cell's corner, all four entries may be a liquid's, though the reading could be gas. The alternative is to use every cell within the tolerances.
 - **May a quoted cell run over several lines?** It may, as CSV allows. So a stray `"` that opens a note, and another that ends a later one, as two ditto marks do, make one reading of those rows and any between, with no warning. The alternative is to refuse such cells.
-- **Are two rows with the same time one reading or two?** Two, since they may come from two meters.
-- **Can the meter run backward?** It's assumed not to, and a negative volume is refused.
 
 ## Rules that must always hold
 1. No density is ever interpolated between liquid and gas entries.
@@ -22,9 +14,19 @@
 8. In a table and a curve that are accepted, no entry called gas has a liquid's density, nor the reverse.
 9. A reading's mass is its volume times its density, and goes to its own day and cell. The days add up to the totals, including what's left out.
 10. The uncertain readings' old tonnage is between their low and high figures.
+11. If a converted reading has no caution, no gauge error within the tolerances could turn it from liquid into gas, or the reverse. If it's liquid or gas, its density is on that phase's side of 467.6 kg/m³.
+12. A caution changes no reading's status, density or mass, and no figure in the rest of the report.
+13. No row of readings is lost without an error.
 
 ## Other rules
-- The curve runs straight between its points, and has to rise. Unless it spans the table, it has to reach 30.9 °C. Its last point is taken as the critical point: anything hotter is gas below that pressure, and supercritical otherwise.
+- A reading is near the curve if errors within the gauges' tolerances could put it on the curve, or take it past an end to where any rising boundary could go. That takes in some readings that a longer curve would show to be clear. The tolerances are 25 kPa and 0.25 °C unless the site gives its own.
+- A reading in an untouched cell gets the caution `near_curve` if it's near the curve, and being supercritical isn't enough. Failing that, it gets `mixed_cell` if its cell's lightest entry is 467.6 kg/m³ or less and its densest is 467.6 or more, whatever their weights or phases. No other reading gets a caution.
+- `convert` gives the caution in its last column. `compare` always has a third daily table, which counts each kind of caution and gives the mass of both together.
+- No mass is booked for an uncertain reading. It's left out of both the old and the new tonnage, so that the two compare like with like.
+- An uncertain reading's low and high figures come from its own cell alone, so they needn't bound its true mass.
+- Two rows with the same time are two readings, since they may come from two meters.
+- A negative volume is refused.
+- The curve runs straight between its points, and has to rise. Unless it spans the table, it has to reach 30.9 °C, and it may stop there, just short of the real critical point. Its last point is taken as the critical point: anything hotter is gas below that pressure, and supercritical otherwise.
 - The curve touches a cell even if it only meets an edge or a corner. An entry exactly on the curve is never used.
 - A reading on the line between two cells belongs to the higher or hotter one. The table's own edges are inside it.
 - A curve that makes an entry liquid at 467.6 kg/m³ or less, or gas at that density or more, is refused.
