@@ -228,6 +228,71 @@ test "a bad row after good ones leaves no report, and only the rows before it" w
   })
 }
 
+// Liquid in the two upper rows and gas in the two lower, with the curve in the cell between them.
+fn write_fine_table() {
+  write_file(
+    "table",
+    table_header + """
+      5000,19,143.0
+      5000,20,140.8
+      5500,19,177.6
+      5500,20,173.0
+      5740,19,789.4
+      5740,20,775.2
+      6000,19,796.7
+      6000,20,783.7
+      """,
+  )
+  write_file("curve", curve_header + "18,5465.2\n19,5596\n20,5729.2\n21,5864.9\n")
+}
+
+test "ditto marks stop the run, and don't merge the rows between them" with scenarios {
+  with_tool(() => {
+    write_fine_table()
+    write_file(
+      "readings",
+      """
+        time,pressure_kpa,temperature_c,volume_m3,note
+        2026-06-01T00:00:00Z,5900,19.5,15,"pump 2, ""B\"\"\"
+        2026-06-01T00:10:00Z,5900,19.5,15,"
+        2026-06-01T00:20:00Z,5900,19.5,15,
+        2026-06-01T00:30:00Z,5900,19.5,15,"
+
+        """,
+    )
+    expect run_command("convert table curve readings") == CommandResult {
+      exit_code: 1,
+      stdout: """
+        time,pressure_kpa,temperature_c,volume_m3,status,phase,density_kg_m3,mass_kg
+        2026-06-01T00:00:00Z,5900.0,19.50,15.000,converted,liquid,787.162,11807.430
+
+        """,
+      stderr: "density: readings: line 3: a quote isn't closed\n",
+    }
+  })
+}
+
+test "a line break in a quoted cell is refused even if it's meant" with scenarios {
+  with_tool(() => {
+    write_fine_table()
+    write_file(
+      "curve",
+      """
+        temperature_c,pressure_kpa,source
+        18,5465.2,handbook
+        19,5596,"handbook,
+        second edition"
+        20,5729.2,
+        21,5864.9,
+
+        """,
+    )
+    write_file("readings", readings_header + "2026-06-01T00:00:00Z,5900,19.5,15\n")
+    expect run_command("compare table curve readings")
+      == CommandResult { exit_code: 1, stderr: "density: curve: line 3: a quote isn't closed\n" }
+  })
+}
+
 // What a row ends with: its note, and then whatever comes before the next row.
 table RowEnd | text: Str {
   plain      | "ok\n"
