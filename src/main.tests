@@ -316,6 +316,70 @@ test "each row is counted once, however it ends" (ends: RowEnds, is_trimmed: Boo
   })
 }
 
+// Notes as people type them, whose quotes may or may not pair up.
+table Note | text: Str {
+  ditto    | "\""
+  opening  | "\"see"
+  closing  | "3\""
+  quoted   | "\"a, b\""
+  empty    | ""
+}
+
+table LineEnd | text: Str {
+  unix        | "\n"
+  windows     | "\r\n"
+  old_mac     | "\r"
+}
+
+// The first of these ends the header.
+type NotedLines = List<(Note, LineEnd)> where 1 <= it.size <= 5
+
+test "whatever the notes hold, every row is listed or the run fails" (lines: NotedLines)
+    with scenarios {
+  var input = ""
+  for index, (note, end) in lines {
+    cells = if index == 0 { readings_header.trim() } else { "2027-01-01T00:00:00Z,5500,5,1" }
+    input.add("{cells},{note.text}{end.text}")
+  }
+
+  with_tool(() => {
+    result = run_command("convert table curve -", input: input)
+    if lines.all(((note, end)) => note is :quoted | :empty and end is not :old_mac) {
+      expect result.exit_code == 0
+    }
+
+    if result.exit_code == 0 {
+      expect result.stdout.lines().size == lines.size
+    } else {
+      expect result.exit_code == 1 and result.stderr.starts_with("density: standard input: line ")
+    }
+  })
+}
+
+test "a quoted line break is refused where it opens, in any line of any file" with scenarios {
+  file = each("table", "curve", "readings")
+  line_number = each(1, 2, 4)
+  end = each(LineEnd.all)
+  problem: Str = if end is :old_mac {
+    "a CR isn't followed by an LF"
+  } else {
+    "a quote isn't closed"
+  }
+
+  with_tool(() => {
+    contents = read_file(file) else panic("with_tool wrote it")
+    var noted = ""
+    for index, line in contents.lines() {
+      gap = if index + 1 == line_number { end.text } else { " " }
+      noted.add("\"two{gap}lines\",{line}\n")
+    }
+
+    write_file(file, noted)
+    expect run_command("compare table curve readings")
+      == CommandResult { exit_code: 1, stderr: "density: {file}: line {line_number}: {problem}\n" }
+  })
+}
+
 test "a file without a header isn't taken for one without readings" with scenarios {
   contents = each("", "2027-01-01T00:00:00Z,5500,5,1\n")
   expect_refused("readings", contents, "the header has no column time")
