@@ -1,7 +1,7 @@
 # Notes
 
 ## Open questions
-- **May a quoted cell run over several lines?** It may, as CSV allows. So a stray `"` that opens a note, and another that ends a later one, as two ditto marks do, make one reading of those rows and any between, with no warning. The alternative is to refuse such cells.
+- **Is a lone CR inside a quoted cell a line break?** It's taken to be, and is refused, as it is outside quotes. Some programs end their rows that way, so two ditto marks could otherwise hide the rows between them. The alternative is to read it as part of the cell.
 
 ## Rules that must always hold
 1. No density is ever interpolated between liquid and gas entries.

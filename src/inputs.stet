@@ -53,19 +53,21 @@ fn each_record<T: csv.Csv + Owned, E>(take input: io.Reader, handle: fn(T) fails
   }
 }
 
-// Returns false at the end of the input.
+// Returns false at the end of the input. A quoted cell may not hold a line break, though CSV allows
+// it, since two stray quotes would make one cell of all the rows between them.
 fn next_row(edit input: io.Reader, edit rows: csv.LineReader) -> Bool {
   loop {
-    line = input.read_line()
-    step = if line is some(bytes) { rows.add_line(bytes) } else { rows.end() }
-    match step {
+    line = input.read_line() else return false
+    step = rows.add_line(line)
+    problem: csv.ErrorKind = match step {
+      :invalid(kind) => kind
+      _ if rows.is_mid_row() => :unclosed_quote
+      _ if line.has('\r') => :bare_cr  // The reader only refuses one that's outside quotes.
       :row => return true
-      :invalid(kind) => fail BadInput {
-        file: input.name,
-        problem: "line {rows.error_line()}: {kind.message()}",
-      }
-      :need_input => if line is none { return false }
+      :need_input => continue
     }
+
+    fail BadInput { file: input.name, problem: "line {rows.line}: {problem.message()}" }
   }
 }
 

@@ -298,8 +298,8 @@ table RowEnd | text: Str {
   plain      | "ok\n"
   windows    | "\r\n"
   blank_line | "\n\n"
-  two_lines  | "\"two\nlines\"\n"
-  quoted_row | "\"see\n2027-01-01T00:00:00Z,5500,5,1,\n\"\n"
+  quoted     | "\"a, \"\"b\"\"\"\n"
+  quoted_row | "\"see 2027-01-01T00:00:00Z,5500,5,1,\"\r\n"
 }
 
 type RowEnds = List<RowEnd> where it.size <= 8
