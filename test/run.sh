@@ -34,3 +34,8 @@ expect_text err 'no such file or folder'
 
 expect_exit 0 "$PROGRAM" --help
 expect_text out usage
+
+onto_full_disk() { "$@" > /dev/full; }
+
+expect_exit 2 onto_full_disk "$PROGRAM" convert table curve readings
+expect_text err 'the disk is full'
