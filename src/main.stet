@@ -15,6 +15,9 @@ import ./old_lookup { OldTable }
 import ./reading { Reading }
 import ./units { TablePressure }
 
+// A plain print can't fail, so it would leave a full disk unreported. cli prints only the help.
+claim never uses Console except [io.with_stdout, cli.read, cli.report]
+
 // Turns metered volumes of carbon dioxide into mass, without blending liquid and gas densities.
 type Command =
   | compare(Files)  // compare daily tonnage with the old lookup's, and map the cells responsible

@@ -37,5 +37,19 @@ expect_text out usage
 
 onto_full_disk() { "$@" > /dev/full; }
 
-expect_exit 2 onto_full_disk "$PROGRAM" convert table curve readings
-expect_text err 'the disk is full'
+expect_full_disk() {
+  expect_exit 2 onto_full_disk "$PROGRAM" "$@"
+  expect_text err 'the disk is full'
+}
+
+# A short output fails when it's flushed at the end, and a long one partway through.
+"$PROGRAM" sample --days 100 > many
+for command in convert compare; do
+  expect_full_disk $command table curve readings
+  expect_full_disk $command table curve many
+  expect_full_disk $command --help
+done
+
+expect_full_disk sample --days 1
+expect_full_disk sample --days 100
+expect_full_disk --help
