@@ -4,7 +4,7 @@ import ./lookup { Lookup }
 import ./reading { Reading }
 import ./units
 
-pub const header = "time,pressure_kpa,temperature_c,volume_m3,status,phase,density_kg_m3,mass_kg"
+pub const header = "time,pressure_kpa,temperature_c,volume_m3,status,phase,density_kg_m3,mass_kg\n"
 
 pub fn row(lookup: Lookup, reading: Reading) -> Text {
   verdict: Text = match lookup.convert(reading.point()) {
@@ -16,5 +16,5 @@ pub fn row(lookup: Lookup, reading: Reading) -> Text {
     :outside => "outside,,,"
   }
 
-  "{reading.time},{reading.pressure},{reading.temperature},{reading.volume},{verdict}"
+  "{reading.time},{reading.pressure},{reading.temperature},{reading.volume},{verdict}\n"
 }

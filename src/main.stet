@@ -1,5 +1,5 @@
 // The command line. It exits with 1 if a file's contents are wrong, and with 2 if the arguments are
-// wrong or a file can't be read.
+// wrong, a file can't be read or the output can't be written.
 import cli
 import csv
 import io
@@ -70,8 +70,10 @@ fn compare(files: Files) {
 
 fn convert(files: Files) {
   lookup = files.read_lookup()
-  Console.print(listing.header)
-  inputs.each_reading(files.readings, reading => Console.print(listing.row(lookup, reading)))
+  io.with_stdout(print => {
+    print(listing.header)
+    inputs.each_reading(files.readings, reading => print(listing.row(lookup, reading)))
+  })
 }
 
 fn print_sample(sample: Sample) {
@@ -83,22 +85,28 @@ fn print_sample(sample: Sample) {
   }))
 }
 
-fn run(command: Command) {
+fn run() -> u8 {
+  // Left to itself, cli.read would print the help and exit, without reporting a full disk.
+  command = cli.read<Command>("density", prints_help: false) catch e {
+    code = cli.report(e)
+    io.with_stdout(_ => {})  // This fails if the help couldn't be written.
+    return code
+  }
+
   match command {
     :compare(files) => compare(files)
     :convert(files) => convert(files)
     :sample(sample) => print_sample(sample)
   }
+
+  0
 }
 
 fn main() -> u8 {
-  command = cli.read<Command>("density") catch e { return cli.report(e) }
-  run(command) catch failure {
-    return match failure {
+  run() catch failure {
+    match failure {
       BadInput(e) => io.report(1, "density: {system.unquoted_line("{e.file}: {e.problem}")}")
       io.Error(e) => io.report(2, "density: {e}")
     }
   }
-
-  0
 }
