@@ -137,6 +137,15 @@ pub fn Boundary.touches(self, region: Region) -> Bool {
 // Whether the real boundary could meet the region past an end of the curve. All that's known of it
 // there is that it rises, and that it stops at the critical point.
 pub fn Boundary.could_continue_into(self, region: Region) -> Bool {
+  claim if region.low <= region.high and region.cold <= region.hot {
+    result == any point: Point { region.holds(point) and @could_go_on_to(point) }
+  } by {
+    // If any of the region is past an end, one of these two corners is.
+    spec lowest = Point(region.low, region.cold)
+    spec highest = Point(region.high, region.hot)
+    prove if result { @could_go_on_to(lowest) or @could_go_on_to(highest) }
+  }
+
   start = @points[0]
   end = @end()
   (region.cold < start.temperature and region.low < start.pressure)

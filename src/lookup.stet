@@ -203,15 +203,14 @@ pub proof fn touched_means_met(lookup: Lookup, id: CellId) {
   boundary.touches_means_meets(lookup.boundary, cell.region())
 }
 
-// A reading in the table is too close to call if the curve passes within the tolerances of it, or
-// it's supercritical. No other is, unless a thermometer's error could take it past the curve's end.
+// A reading in the table is too close to call exactly when errors within the tolerances could put
+// it on the curve, or past an end where the boundary might go on, or when it's supercritical.
 pub proof fn too_close_means_within_tolerance(lookup: Lookup, point: Point) {
   require lookup.grid.region().holds(point)
 
   spec possible = lookup.tolerance.around(point)
-  spec is_close = lookup.boundary.meets(possible) or lookup.boundary.phase(point) is :supercritical
-  claim if is_close { lookup.is_too_close(point) }
-  claim if lookup.boundary.covers(possible) { lookup.is_too_close(point) == is_close }
+  claim lookup.is_too_close(point)
+    == (lookup.boundary.might_meet(possible) or lookup.boundary.phase(point) is :supercritical)
 
   boundary.touches_means_meets(lookup.boundary, possible)
 }

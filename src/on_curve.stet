@@ -35,6 +35,22 @@ pub spec fn Boundary.meets(self, region: Region) -> Bool {
   any spot: Spot { @has(spot) and @is_in(spot, region) }
 }
 
+// The boundary could rise from this point to the curve's start, or from the curve's end to this
+// point. It goes no further than the critical point.
+spec fn Boundary.could_go_on_to(self, point: Point) -> Bool {
+  first = @points[0]
+  last = @points[@points.size - 1]
+  (point.temperature < first.temperature and point.pressure < first.pressure)
+    or (last.temperature < 30.9
+      and last.temperature < point.temperature
+      and last.pressure < point.pressure)
+}
+
+// The region holds some of the curve, or a place past its ends where the boundary might go on.
+pub spec fn Boundary.might_meet(self, region: Region) -> Bool {
+  @meets(region) or any point: Point { region.holds(point) and @could_go_on_to(point) }
+}
+
 // This curve has `skipped` points of its own, and then all of the given one's. It may have more
 // after those, unless they've reached the critical point.
 pub spec fn Boundary.extends(self, given: Boundary, skipped: Int) -> Bool {
