@@ -116,7 +116,7 @@ pub fn Boundary.phase(self, point: Point) -> Phase {
 }
 
 // Liquid carbon dioxide is always denser than this, and the gas is always lighter.
-const critical_density: Density = 467.6
+pub const critical_density: Density = 467.6
 
 pub fn Phase.allows(self, density: Density) -> Bool {
   match self {

@@ -51,7 +51,7 @@ pub fn Comparison.new() -> Comparison {
 pub fn Comparison.add(edit self, lookup: Lookup, reading: Reading, old_density: Density?) {
   // The reading is counted once, under the outcome that it had.
   spec kind = lookup.convert(reading.point())
-  claim @total.converted == old @total.converted + Int(kind is :converted(_, _))
+  claim @total.converted == old @total.converted + Int(kind is :converted(_, _, _))
   claim @total.uncertain == old @total.uncertain + Int(kind is :uncertain(_))
   claim @total.outside == old @total.outside + Int(kind is :outside)
 
@@ -87,21 +87,21 @@ pub fn Comparison.add(edit self, lookup: Lookup, reading: Reading, old_density: 
   prove is_bracketed(share)
   @total.add(share)
   @days.get_or_insert(reading.date(), Totals {}).add(share)
-  if outcome is :converted(cell, _) | :uncertain(cell) and lookup.is_touched(cell) {
+  if outcome is :converted(cell, _, _) | :uncertain(cell) and lookup.is_touched(cell) {
     @touched_cells.get_or_insert(cell.id, Totals {}).add(share)
   }
 }
 
 fn by_old_formula(outcome: Outcome, point: Point) -> Density? {
   match outcome {
-    :converted(cell, _) | :uncertain(cell) => blend.blend(cell, point, all_corners)
+    :converted(cell, _, _) | :uncertain(cell) => blend.blend(cell, point, all_corners)
     :outside => none
   }
 }
 
 fn totals_for(volume: Volume, outcome: Outcome, old_density: Density?) -> Totals {
   match (outcome, old_density) {
-    (:converted(_, density), some(before)) => Totals {
+    (:converted(_, density, _), some(before)) => Totals {
       converted: 1,
       old_mass: mass(volume, before),
       new_mass: mass(volume, density),
@@ -139,7 +139,7 @@ spec data Amounts {
 spec fn amounts_due(reading: Reading, outcome: Outcome) -> Amounts {
   liters = reading.volume.units
   match outcome {
-    :converted(cell, density) => Amounts {
+    :converted(cell, density, _) => Amounts {
       converted: 1,
       old_mass: liters * blend.old_result(cell, reading.point()),
       new_mass: liters * density.units,

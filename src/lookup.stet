@@ -1,6 +1,6 @@
 // The new density lookup, which keeps to one side of the boundary.
 import ./blend { Chosen, all_corners }
-import ./boundary { Boundary, Phase }
+import ./boundary { Boundary, Phase, critical_density }
 import ./grid { Cell, CellId, Grid }
 import ./units { Density, Point, Region, TablePressure, Temperature }
 
@@ -80,7 +80,10 @@ pub fn Lookup.new(take grid: Grid, take curve: Boundary, tolerance: Tolerance) -
   Lookup { grid, boundary: curve, tolerance }
 }
 
-pub type Outcome = converted(Cell, Density) | uncertain(Cell) | outside
+// Why a reading in an untouched cell is doubtful, though it keeps the old result.
+pub type Caution = near_curve | mixed_cell
+
+pub type Outcome = converted(Cell, Density, Caution?) | uncertain(Cell) | outside
 
 pub fn Lookup.convert(self, point: Point) -> Outcome {
   // Every reading gets an outcome, however wild its figures are.
@@ -88,7 +91,7 @@ pub fn Lookup.convert(self, point: Point) -> Outcome {
   claim (result is :outside) == not @grid.region().holds(point)
 
   // A density is always a blend of the sources in the reading's own cell.
-  claim if result is :converted(cell, density) {
+  claim if result is :converted(cell, density, _) {
     @grid.cell_at(point) == cell
       and @sources(cell, point) is some(chosen)
       and density == blend.blend(cell, point, chosen)
@@ -96,14 +99,14 @@ pub fn Lookup.convert(self, point: Point) -> Outcome {
 
   // A liquid reading never gets a gas's density, nor the reverse. The exception is an untouched
   // cell that reaches past the critical point, whose old result uses supercritical entries too.
-  claim if result is :converted(cell, density) {
+  claim if result is :converted(cell, density, _) {
     suits(density, @boundary.phase(point))
       or (not @is_touched(cell) and any i in 0..4 { @corner_phase(cell, i) is :supercritical })
   }
 
   // Cells that the boundary doesn't touch give exactly the old result.
   claim if @grid.cell_at(point) is some(cell) and not @is_touched(cell) {
-    result is :converted(_, density) and density.units == blend.old_result(cell, point)
+    result is :converted(_, density, _) and density.units == blend.old_result(cell, point)
   }
 
   claim (result is :uncertain(_))
@@ -113,7 +116,7 @@ pub fn Lookup.convert(self, point: Point) -> Outcome {
   cell = @grid.cell_at(point) else return :outside
   chosen = @sources(cell, point) else return :uncertain(cell)
   proof corners_suit(self, cell.id)
-  :converted(cell, blend.blend(cell, point, chosen))
+  :converted(cell, blend.blend(cell, point, chosen), @caution(cell, point))
 }
 
 pub fn Lookup.is_touched(self, cell: Cell) -> Bool { @boundary.touches(cell.region()) }
@@ -121,10 +124,25 @@ pub fn Lookup.is_touched(self, cell: Cell) -> Bool { @boundary.touches(cell.regi
 // This is only asked in a touched cell. A supercritical reading there is beside the critical point,
 // where density changes fastest and the curve no longer says which entries are like it.
 fn Lookup.is_too_close(self, point: Point) -> Bool {
+  @is_near_curve(point) or @boundary.phase(point) is :supercritical
+}
+
+fn Lookup.is_near_curve(self, point: Point) -> Bool {
   possible = @tolerance.around(point)
-  @boundary.touches(possible)
-    or @boundary.could_continue_into(possible)
-    or @boundary.phase(point) is :supercritical
+  @boundary.touches(possible) or @boundary.could_continue_into(possible)
+}
+
+// A touched cell needs no caution, since its doubtful readings are uncertain.
+fn Lookup.caution(self, cell: Cell, point: Point) -> Caution? {
+  if @is_touched(cell) { return none }
+  if @is_near_curve(point) { return :near_curve }
+  if is_mixed(cell) { :mixed_cell } else { none }
+}
+
+// Just past the critical point, a cell can hold both light and dense entries without being touched.
+fn is_mixed(cell: Cell) -> Bool {
+  cell.densities.any(density => density <= critical_density)
+    and cell.densities.any(density => density >= critical_density)
 }
 
 fn Lookup.corner_phase(self, cell: Cell, corner: Int) -> Phase {
@@ -228,7 +246,7 @@ pub proof fn survives_gauge_error(
   require (actual.pressure - measured.pressure).abs() <= lookup.tolerance.pressure
   require (actual.temperature - measured.temperature).abs() <= lookup.tolerance.temperature
 
-  claim if lookup.convert(measured) is :converted(cell, _) and lookup.is_touched(cell) {
+  claim if lookup.convert(measured) is :converted(cell, _, _) and lookup.is_touched(cell) {
     not clashes(lookup.boundary.phase(measured), real.phase(actual))
   }
 

@@ -7,7 +7,8 @@ import ./units { Pressure, Thousandths }
 
 fn Outcome.summary(self) -> Text {
   match self {
-    :converted(_, density) => "{density}"
+    :converted(_, density, none) => "{density}"
+    :converted(_, density, some(caution)) => "{density} {caution.name}"
     :uncertain(_) => "uncertain"
     :outside => "outside"
   }
@@ -33,10 +34,10 @@ test "a reading is uncertain as far as the two tolerances reach together" {
   expect at(5202.6, 15) == "849.892"
 }
 
-test "an untouched cell gives the old result, however close the curve is" {
+test "an untouched cell gives the old result, with a caution, however close the curve is" {
   usual = small_lookup()
   wide = Lookup(usual.grid, usual.boundary, Tolerance { pressure: 2000, temperature: 10 })
-  expect wide.convert(Point(5500, 5)).summary() == "902.500"
+  expect wide.convert(Point(5500, 5)).summary() == "902.500 near_curve"
   expect wide.convert(Point(5500, 15)).summary() == "uncertain"
 }
 
@@ -160,17 +161,22 @@ fn World.summary(self, p: Int, t: Int) -> Text {
     @meets(p - dp, p + dp, t - dt, t + dt) or (p - dp < @curve[0].0 and t - dt < @curve[0].1)
   if is_touched and (is_near or @phase(p, t) is :supercritical) { return "uncertain" }
 
-  var sum = 0, total = 0
+  var sum = 0, total = 0, lightest = Int.max_value(), densest = 0
   for row in [low, high] {
     for column in [cold, hot] {
       if is_touched and @phase(row, column) != @phase(p, t) { continue }
       weight = (high - low - (p - row).abs()) * (hot - cold - (t - column).abs())
       sum += weight * @densities[(row, column)]
       total += weight
+      lightest = min(lightest, @densities[(row, column)])
+      densest = max(densest, @densities[(row, column)])
     }
   }
 
-  "{Thousandths.units(sum).div(total, :half_up)}"
+  density = Thousandths.units(sum).div(total, :half_up)
+  if not is_touched and is_near { return "{density} near_curve" }
+  if not is_touched and lightest <= 467_600 <= densest { return "{density} mixed_cell" }
+  "{density}"
 }
 
 fn check_point(world: World, lookup: Lookup, old_table: OldTable, p: Int, t: Int) {
@@ -180,7 +186,7 @@ fn check_point(world: World, lookup: Lookup, old_table: OldTable, p: Int, t: Int
 
   old_density = old_table.density_at(point)
   expect (outcome is :outside) == (old_density is none)
-  if outcome is :converted(cell, density) and not lookup.is_touched(cell) {
+  if outcome is :converted(cell, density, _) and not lookup.is_touched(cell) {
     expect old_density == density
   }
 }
