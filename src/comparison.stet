@@ -101,10 +101,13 @@ fn by_old_formula(outcome: Outcome, point: Point) -> Density? {
 
 fn totals_for(volume: Volume, outcome: Outcome, old_density: Density?) -> Totals {
   match (outcome, old_density) {
-    (:converted(_, density, _), some(before)) => Totals {
+    (:converted(_, density, caution), some(before)) => Totals {
       converted: 1,
       old_mass: mass(volume, before),
       new_mass: mass(volume, density),
+      near_curve: Int(caution is some(:near_curve)),
+      mixed_cell: Int(caution is some(:mixed_cell)),
+      cautioned_mass: if caution is none { 0 } else { mass(volume, density) },
     }
     (:uncertain(cell), some(before)) => {
       densities = cell.densities.sorted()

@@ -1,4 +1,4 @@
-// The two daily tables that `compare` prints.
+// The three daily tables that `compare` prints.
 import ./comparison { Comparison }
 import ./figures { cubic_meters, signed_tonnes, tonnes }
 import ./totals { Totals }
@@ -27,6 +27,16 @@ pub fn left_out(comparison: Comparison) -> Text {
     tonnes(day.uncertain_high_mass),
     cubic_meters(day.outside_volume),
   ])
+}
+
+pub fn cautioned(comparison: Comparison) -> Text {
+  headings: List<Text> = ["Near curve", "Mixed cell", "Tonnes"]
+  "Converted with a caution, and included in both tonnages\n"
+    + by_day(comparison, headings, day => [
+      "{day.near_curve}",
+      "{day.mixed_cell}",
+      tonnes(day.cautioned_mass),
+    ])
 }
 
 fn by_day(comparison: Comparison, headings: [Text], columns: fn(Totals) -> List<Text>) -> Text {

@@ -63,6 +63,7 @@ fn compare(files: Files) {
   sections = [
     daily_report.tonnage(comparison),
     daily_report.left_out(comparison),
+    daily_report.cautioned(comparison),
     cell_map.report(lookup, comparison),
   ]
   io.with_stdout(print => print(sections.join("\n")))

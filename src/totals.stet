@@ -6,6 +6,11 @@ pub data Totals {
   old_mass: Milligrams = 0,  // Both masses are of the converted readings alone.
   new_mass: Milligrams = 0,
 
+  // The readings with a caution are among the converted ones, and in both of their masses.
+  near_curve: Size = 0,
+  mixed_cell: Size = 0,
+  cautioned_mass: Milligrams = 0,
+
   uncertain: Size = 0,
   uncertain_volume: Liters = 0,
   uncertain_old_mass: Milligrams = 0,
@@ -24,6 +29,9 @@ pub fn Totals.add(edit self, other: Totals) {
   @converted += other.converted
   @old_mass += other.old_mass
   @new_mass += other.new_mass
+  @near_curve += other.near_curve
+  @mixed_cell += other.mixed_cell
+  @cautioned_mass += other.cautioned_mass
   @uncertain += other.uncertain
   @uncertain_volume += other.uncertain_volume
   @uncertain_old_mass += other.uncertain_old_mass

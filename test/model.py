@@ -79,16 +79,21 @@ class Model:
 
         cell, corners = row + column, [(cp, ct) for cp in row for ct in column]
         old = new = self.mean(cell, corners, p, t)
+        entries = [self.densities[corner] for corner in corners]
+        dp, dt = self.tolerance
+        is_near = self.may_meet(p - dp, p + dp, t - dt, t + dt)
+        cautioned = {}
         if self.is_touched(cell):
-            (dp, dt), phase = self.tolerance, self.phase(p, t)
-            if phase == "supercritical" or self.may_meet(p - dp, p + dp, t - dt, t + dt):
-                entries = [self.densities[corner] for corner in corners]
+            phase = self.phase(p, t)
+            if phase == "supercritical" or is_near:
                 return cell, {
                     "uncertain": 1, "uncertain liters": liters, "uncertain old": liters * old,
                     "low": liters * min(entries), "high": liters * max(entries),
                 }
             new = self.mean(cell, [c for c in corners if self.phase(*c) == phase], p, t)
-        return cell, {"converted": 1, "old": liters * old, "new": liters * new}
+        elif is_near or min(entries) <= 467_600 <= max(entries):
+            cautioned = {"near_curve" if is_near else "mixed_cell": 1, "cautioned": liters * old}
+        return cell, {"converted": 1, "old": liters * old, "new": liters * new, **cautioned}
 
     def report(self, readings):
         """Returns the sections of the report, each as the words of its rows."""
@@ -105,7 +110,8 @@ class Model:
                 cells[cell].update(amounts)
 
         rows = [(str(date), days[date]) for date in sorted(days)] + [("Total", total)]
-        sections = [[tonnage_row(*row) for row in rows], [left_out_row(*row) for row in rows]]
+        tables = tonnage_row, left_out_row, cautioned_row
+        sections = [[table_row(*row) for row in rows] for table_row in tables]
         if not cells:
             return sections + [[]]
 
@@ -177,6 +183,11 @@ def left_out_row(label, totals):
     ]
 
 
+def cautioned_row(label, totals):
+    counts = [str(totals["near_curve"]), str(totals["mixed_cell"])]
+    return [label, *counts, tonnes(totals["cautioned"])]
+
+
 def ranking_row(label, cell, totals):
     counts = [str(totals["converted"]), str(totals["uncertain"])]
     return [label, span(cell[:2], 1), span(cell[2:], 2), *counts, *masses(totals)]
@@ -185,7 +196,7 @@ def ranking_row(label, cell, totals):
 def check_report(printed, expected):
     """Compares every figure and mark. The titles, headings and legend are src/main.tests's job."""
     sections = [[line.split() for line in text.splitlines()] for text in printed.split("\n\n")]
-    actual = [rows[2:] for rows in sections[:3]] + [rows[1:-1] for rows in sections[3:]]
+    actual = [rows[2:] for rows in sections[:4]] + [rows[1:-1] for rows in sections[4:]]
     assert [len(rows) for rows in actual] == [len(rows) for rows in expected], printed[-2000:]
     for actual_rows, expected_rows in zip(actual, expected):
         for got, wanted in zip(actual_rows, expected_rows):

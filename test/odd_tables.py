@@ -89,7 +89,8 @@ for seed in range(150):
 
     _, _, converted, uncertain, outside, *_ = expected[0][-1]
     seen.update(converted=int(converted), uncertain=int(uncertain), outside=int(outside))
-    seen.update(ranked=len(expected[2]))
+    _, near_curve, mixed_cell, _ = expected[2][-1]
+    seen.update(near_curve=int(near_curve), mixed_cell=int(mixed_cell), ranked=len(expected[3]))
 
 # The runs would show little if they missed one of these.
 assert min(seen.values()) > 100, seen

@@ -27,10 +27,11 @@ counts, kilograms = Counter(), Counter()
 for row in csv.DictReader(run("convert", *FILES).splitlines()):
     for label in (row["time"][:10], "Total"):
         counts[label, row["status"]] += 1
+        counts[label, row["caution"]] += 1
         if row["status"] == "converted":
             kilograms[label] += Decimal(row["volume_m3"]) * Decimal(row["density_kg_m3"])
 
-tonnage, _, cells, _ = (
+tonnage, _, cautioned, cells, _ = (
     [line.split() for line in section.splitlines()[2:]]
     for section in report.split("\n\n")
 )
@@ -40,6 +41,10 @@ for label, readings, *by_status, _, new, _ in tonnage:
     expected = [counts[label, status] for status in ("converted", "uncertain", "outside")]
     assert [int(count) for count in by_status] == expected, label
     assert Decimal(new) * 1000 == Decimal(kilograms[label]).quantize(1, ROUND_HALF_UP), label
+
+for label, *by_caution, _ in cautioned:
+    expected = [counts[label, caution] for caution in ("near_curve", "mixed_cell")]
+    assert [int(count) for count in by_caution] == expected, label
 
 # Each printed change is rounded by at most half a kilogram.
 unexplained = Decimal(tonnage[-1][-1]) - sum(Decimal(cell[-1]) for cell in cells)
