@@ -28,6 +28,13 @@ pub type Comparison {
   claim @total.uncertain_high_mass == @days.values().sum(day => day.uncertain_high_mass)
   claim @total.outside_volume == @days.values().sum(day => day.outside_volume)
 
+  // And those of the cautions, which are a part of what was converted, in both tonnages.
+  claim @total.near_curve == @days.values().sum(day => day.near_curve)
+  claim @total.mixed_cell == @days.values().sum(day => day.mixed_cell)
+  claim @total.cautioned_mass == @days.values().sum(day => day.cautioned_mass)
+  claim includes_cautioned(@total)
+  claim every _, day in @days { includes_cautioned(day) }
+
   // What the old lookup booked for uncertain readings is between their low and high figures.
   claim is_bracketed(@total)
   claim every _, day in @days { is_bracketed(day) }
@@ -36,6 +43,11 @@ pub type Comparison {
   claim @total.new_mass - @total.old_mass
     == @touched_cells.values().sum(cell => cell.new_mass - cell.old_mass)
   claim @total.uncertain == @touched_cells.values().sum(cell => cell.uncertain)
+
+pub spec fn includes_cautioned(totals: Totals) -> Bool {
+  totals.near_curve + totals.mixed_cell <= totals.converted
+    and totals.cautioned_mass <= min(totals.old_mass, totals.new_mass)
+}
 
 pub spec fn is_bracketed(totals: Totals) -> Bool {
   0 <= totals.uncertain_low_mass <= totals.uncertain_old_mass <= totals.uncertain_high_mass
@@ -85,6 +97,7 @@ pub fn Comparison.add(edit self, lookup: Lookup, reading: Reading, old_density: 
 
   share = totals_for(reading.volume, outcome, old_density)
   prove is_bracketed(share)
+  prove includes_cautioned(share)
   @total.add(share)
   @days.get_or_insert(reading.date(), Totals {}).add(share)
   if outcome is :converted(cell, _, _) | :uncertain(cell) and lookup.is_touched(cell) {
@@ -129,6 +142,9 @@ spec data Amounts {
   converted: Int = 0,
   old_mass: Int = 0,
   new_mass: Int = 0,
+  near_curve: Int = 0,
+  mixed_cell: Int = 0,
+  cautioned_mass: Int = 0,
   uncertain: Int = 0,
   uncertain_volume: Int = 0,
   uncertain_old_mass: Int = 0,
@@ -142,10 +158,13 @@ spec data Amounts {
 spec fn amounts_due(reading: Reading, outcome: Outcome) -> Amounts {
   liters = reading.volume.units
   match outcome {
-    :converted(cell, density, _) => Amounts {
+    :converted(cell, density, caution) => Amounts {
       converted: 1,
       old_mass: liters * blend.old_result(cell, reading.point()),
       new_mass: liters * density.units,
+      near_curve: if caution is some(:near_curve) { 1 } else { 0 },
+      mixed_cell: if caution is some(:mixed_cell) { 1 } else { 0 },
+      cautioned_mass: if caution is not none { liters * density.units } else { 0 },
     }
     :uncertain(cell) => {
       [a, b, c, d] = cell.densities
@@ -168,6 +187,9 @@ spec fn growth(earlier: Totals?, after: Totals) -> Amounts {
     converted: after.converted - before.converted,
     old_mass: after.old_mass - before.old_mass,
     new_mass: after.new_mass - before.new_mass,
+    near_curve: after.near_curve - before.near_curve,
+    mixed_cell: after.mixed_cell - before.mixed_cell,
+    cautioned_mass: after.cautioned_mass - before.cautioned_mass,
     uncertain: after.uncertain - before.uncertain,
     uncertain_volume: after.uncertain_volume - before.uncertain_volume,
     uncertain_old_mass: after.uncertain_old_mass - before.uncertain_old_mass,

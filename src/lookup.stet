@@ -104,6 +104,9 @@ pub fn Lookup.convert(self, point: Point) -> Outcome {
       or (not @is_touched(cell) and any i in 0..4 { @corner_phase(cell, i) is :supercritical })
   }
 
+  // There's no exception for a reading that has no caution.
+  claim if result is :converted(_, density, none) { suits(density, @boundary.phase(point)) }
+
   // Cells that the boundary doesn't touch give exactly the old result.
   claim if @grid.cell_at(point) is some(cell) and not @is_touched(cell) {
     result is :converted(_, density, _) and density.units == blend.old_result(cell, point)
@@ -233,8 +236,28 @@ pub proof fn too_close_means_within_tolerance(lookup: Lookup, point: Point) {
   boundary.touches_means_meets(lookup.boundary, possible)
 }
 
-// If a reading is converted in a touched cell, no error within the tolerances could have put it on
-// the wrong side, however the real boundary goes on past the ends of the curve that was given.
+// A reading in an untouched cell gets the first caution that applies, and no other reading gets
+// one.
+pub proof fn cautions_are_exact(lookup: Lookup, point: Point) {
+  spec is_near = lookup.boundary.might_meet(lookup.tolerance.around(point))
+  claim if lookup.convert(point) is :converted(cell, _, caution) {
+    (caution is some(:near_curve)) == (not lookup.is_touched(cell) and is_near)
+      and (caution is some(:mixed_cell))
+        == (not lookup.is_touched(cell) and not is_near and spans_critical_density(cell))
+  }
+
+  if lookup.grid.region().holds(point) {
+    boundary.touches_means_meets(lookup.boundary, lookup.tolerance.around(point))
+  }
+}
+
+spec fn spans_critical_density(cell: Cell) -> Bool {
+  [a, b, c, d] = cell.densities
+  min(min(a, b), min(c, d)) <= 467.6 <= max(max(a, b), max(c, d))
+}
+
+// If a reading is converted without `near_curve`, no error within the tolerances could have put it
+// on the wrong side, however the real boundary goes on past the ends of the curve that was given.
 pub proof fn survives_gauge_error(
   lookup: Lookup,
   real: Boundary,
@@ -246,11 +269,12 @@ pub proof fn survives_gauge_error(
   require (actual.pressure - measured.pressure).abs() <= lookup.tolerance.pressure
   require (actual.temperature - measured.temperature).abs() <= lookup.tolerance.temperature
 
-  claim if lookup.convert(measured) is :converted(cell, _, _) and lookup.is_touched(cell) {
+  claim if lookup.convert(measured) is :converted(_, _, caution)
+      and caution is not some(:near_curve) {
     not clashes(lookup.boundary.phase(measured), real.phase(actual))
   }
 
-  if lookup.grid.region().holds(measured) and not lookup.is_too_close(measured) {
+  if lookup.grid.region().holds(measured) and not lookup.is_near_curve(measured) {
     possible = lookup.tolerance.around(measured)
     boundary.untouched_is_unmixed(lookup.boundary, possible, measured, actual)
     boundary.untouched_is_unmixed(lookup.boundary, possible, actual, measured)
