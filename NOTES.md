@@ -19,9 +19,10 @@
 13. No row of readings is lost without an error.
 
 ## Other rules
-- A reading is near the curve if errors within the gauges' tolerances could put it on the curve, or take it past an end to where any rising boundary could go. That takes in some readings that a longer curve would show to be clear. The tolerances are 25 kPa and 0.25 °C unless the site gives its own.
-- A reading in an untouched cell gets the caution `near_curve` if it's near the curve, and being supercritical isn't enough. Failing that, it gets `mixed_cell` if its cell's lightest entry is 467.6 kg/m³ or less and its densest is 467.6 or more, whatever their weights or phases. No other reading gets a caution.
-- `convert` gives the caution in its last column. `compare` always has a third daily table, which counts each kind of caution and gives the mass of both together.
+- The tolerances are 25 kPa and 0.25 °C unless the site gives its own.
+- Past an end of the curve, a reading is marked if any rising boundary could be within its tolerances, even where a longer curve would show it to be clear.
+- Being supercritical isn't enough for `near_curve`. For `mixed_cell`, the entries' weights and phases don't matter.
+- `compare` prints its table of cautions even if there are none.
 - No mass is booked for an uncertain reading. It's left out of both the old and the new tonnage, so that the two compare like with like.
 - An uncertain reading's low and high figures come from its own cell alone, so they needn't bound its true mass.
 - Two rows with the same time are two readings, since they may come from two meters.
