@@ -5,10 +5,12 @@
 //   5000 kPa   930  860  140  110
 //   4000 kPa   920  110  100   80
 //                0   10   20   40 °C
+import time
 import ./boundary { Boundary, CurvePoint }
 import ./grid { Entry, Grid }
 import ./lookup { Lookup, Tolerance }
-import ./units { Density, TablePressure, TableTemperature }
+import ./reading { Reading }
+import ./units { Density, Pressure, TablePressure, TableTemperature, Volume }
 
 const pressures: [TablePressure; 4] = [8000, 6000, 5000, 4000]
 const temperatures: [TableTemperature; 4] = [0, 10, 20, 40]
@@ -31,4 +33,9 @@ pub fn small_lookup() -> Lookup {
   grid = Grid(entries)
   tolerance = Tolerance { pressure: 25, temperature: 0.25 }
   Lookup(grid, Boundary(curve, grid.region()), tolerance)
+}
+
+// A reading at 15 °C, on the first day of 1970.
+pub fn reading_at(nanoseconds: Int, pressure: Pressure, volume: Volume = 1) -> Reading {
+  Reading { time: time.Timestamp.from_nanos(nanoseconds), pressure, temperature: 15, volume }
 }

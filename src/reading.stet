@@ -16,5 +16,11 @@ pub Reading is csv.Csv {
 
 pub fn Reading.point(self) -> Point { Point(@pressure, @temperature) }
 
-// Days run from midnight to midnight in UTC.
+// The time since 1970. A Moment would drop all but the microseconds, and so merge distinct times.
+pub fn Reading.nanoseconds(self) -> i128 {
+  (seconds, fraction) = @time.to_parts()
+  i128(seconds) * 1_000_000_000 + fraction
+}
+
+// `compare`'s days run from midnight to midnight in UTC.
 pub fn Reading.date(self) -> time.Date { time.date(@time.moment()) }
