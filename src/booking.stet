@@ -2,7 +2,7 @@
 import ./lookup { Caution, Lookup }
 import ./reading { Reading }
 import ./series { Series }
-import ./units { Density }
+import ./units { Density, Milligrams, mass }
 
 // How far a source may be from the reading that it's used for, in minutes.
 pub type Reach = Int where 0 <= it <= 1440
@@ -13,6 +13,14 @@ pub data Source { reading: Reading, density: Density }
 pub type Status = measured(Density, Caution?) | estimated(Source) | unbooked
 
 pub data Booking { reading: Reading, status: Status }
+
+pub fn Booking.mass(self) -> Milligrams {
+  match @status {
+    :measured(density, _) => mass(@reading.volume, density)
+    :estimated(source) => mass(@reading.volume, source.density)
+    :unbooked => 0
+  }
+}
 
 pub fn book(lookup: Lookup, series: Series, reach: Reach) -> List<Booking> {
   sources = series.readings.filter_map(reading => as_source(lookup, reading))
