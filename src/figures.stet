@@ -1,9 +1,10 @@
 // Prints exact amounts in the units that people use, and lines them up.
 import unicode
-import ./units { Liters, Milligrams }
+import ./units { Kilograms, Liters, Milligrams }
 
 pub fn kilograms(mass: Milligrams) -> Text { three_places(mass, 1_000_000) }
 pub fn tonnes(mass: Milligrams) -> Text { three_places(mass, 1_000_000_000) }
+pub fn whole_kilograms_as_tonnes(mass: Kilograms) -> Text { three_places(mass, 1000) }
 pub fn cubic_meters(volume: Liters) -> Text { three_places(volume, 1000) }
 
 pub fn signed_tonnes(change: Milligrams) -> Text {

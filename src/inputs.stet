@@ -6,6 +6,7 @@ import ./boundary { Boundary, CurvePoint, CurveProblem }
 import ./grid { Entry, Grid, GridProblem }
 import ./lookup { Lookup, Tolerance }
 import ./reading { Reading }
+import ./series { Row, Series }
 
 pub data BadInput { file: Text, problem: Text }
 
@@ -25,16 +26,25 @@ pub fn read_lookup(table_file: cli.File, curve_file: cli.File, tolerance: Tolera
 
 // Holds only one reading in memory at a time.
 pub fn each_reading<E>(file: cli.FileOrDash, handle: fn(Reading) fails E) {
-  each_record<Reading, E>(io.reader_or_stdin(file.path()), handle)
+  each_record<Reading, E>(io.reader_or_stdin(file.path()), (reading, _) => handle(reading))
+}
+
+pub fn read_series(file: cli.FileOrDash) -> Series {
+  input = io.reader_or_stdin(file.path())
+  name = copy input.name
+  var rows = List<Row>()
+  each_record(input, (reading: Reading, line: Int) => rows.push(Row { line, reading }))
+  Series(rows) catch e { fail BadInput { file: name, problem: "{e}" } }
 }
 
 fn read_records<T: csv.Csv + Owned + Copy>(file: cli.File) -> List<T> {
   var records = List<T>()
-  each_record(io.reader(file.path()), (record: T) => records.push(record))
+  each_record(io.reader(file.path()), (record: T, _: Int) => records.push(record))
   records
 }
 
-fn each_record<T: csv.Csv + Owned, E>(take input: io.Reader, handle: fn(T) fails E) {
+// Passes on each record with the number of its line.
+fn each_record<T: csv.Csv + Owned, E>(take input: io.Reader, handle: fn(T, Int) fails E) {
   // Extra columns may share a name, and check_header sees that those we need don't.
   var rows = csv.named_line_reader_with(csv.Options {
     header_rules: csv.HeaderRules { duplicate_names: :first },
@@ -48,7 +58,7 @@ fn each_record<T: csv.Csv + Owned, E>(take input: io.Reader, handle: fn(T) fails
       fail BadInput { file: input.name, problem: "{e}" }
     }
 
-    handle(record)
+    handle(record, rows.line)
     has_row = next_row(edit input, edit rows)
   }
 }

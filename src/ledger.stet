@@ -3,9 +3,7 @@
 import ./booking { Booking }
 import ./calendar { Calendar, Day }
 import ./reading { Reading }
-import ./units { Liters, Milligrams }
-
-pub type Kilograms = i128
+import ./units { Kilograms, Liters, Milligrams }
 
 pub data Line {
   measured: Int = 0,

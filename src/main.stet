@@ -4,10 +4,14 @@ import cli
 import csv
 import io
 import system
+import ./book_report
+import ./booking { Reach }
+import ./calendar { Calendar, DayStart, Interval }
 import ./cell_map
 import ./comparison { Comparison }
 import ./daily_report
 import ./inputs { BadInput }
+import ./ledger { Ledger }
 import ./listing
 import ./lookup { Lookup, TemperatureTolerance, Tolerance }
 import ./made_up
@@ -20,9 +24,10 @@ claim never uses Console except [io.with_stdout, cli.read, cli.report]
 
 // Turns metered volumes of carbon dioxide into mass, without blending liquid and gas densities.
 type Command =
-  | compare(Files)  // compare daily tonnage with the old lookup's, and map the cells responsible
-  | convert(Files)  // list each reading with its status, density and mass, as CSV
-  | sample(Sample)  // print made-up readings, one for every ten minutes
+  | book(Files, Book)  // print a ledger of each day's tonnage for one meter, as CSV
+  | compare(Files)     // compare daily tonnage with the old lookup's, and map the cells responsible
+  | convert(Files)     // list each reading with its status, density and mass, as CSV
+  | sample(Sample)     // print made-up readings, one for every ten minutes
 
 Command is cli.Cli
 
@@ -42,6 +47,16 @@ Files is cli.Cli {
   temperature_tolerance as "--temperature-tolerance DEGREES"
 }
 
+data Book {
+  day_start: DayStart = DayStart {},  // when the site's day begins, such as 06:00-05:00
+  interval: Interval = 10,            // the slot that should have a reading, which must divide 1440
+  reach: Reach = 60,                  // how far an estimate's sources may be from it
+}
+
+Book is cli.Cli {
+  day_start as "--day-start TIME", interval as "--interval MINUTES", reach as "--reach MINUTES"
+}
+
 data Sample {
   days: made_up.Days = 7,  // how many days to make up
   seed: u64 = 1,           // the same seed gives the same readings
@@ -50,6 +65,16 @@ data Sample {
 fn Files.read_lookup(self) -> Lookup {
   tolerance = Tolerance { pressure: @pressure_tolerance, temperature: @temperature_tolerance }
   inputs.read_lookup(@densities, @boundary, tolerance)
+}
+
+fn book(files: Files, options: Book) {
+  lookup = files.read_lookup()
+  series = inputs.read_series(files.readings)
+  bookings = booking.book(lookup, series, options.reach)
+  calendar = Calendar { start: options.day_start, interval: options.interval }
+  io.with_stdout(print => {
+    book_report.print_ledger(Ledger(calendar, bookings, series.repeats), print)
+  })
 }
 
 fn compare(files: Files) {
@@ -95,6 +120,7 @@ fn run() -> u8 {
   }
 
   match command {
+    :book(files, options) => book(files, options)
     :compare(files) => compare(files)
     :convert(files) => convert(files)
     :sample(sample) => print_sample(sample)

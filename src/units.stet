@@ -17,6 +17,9 @@ pub type Volume = Thousandths where it >= 0  // m³, at the meter's pressure and
 pub type Milligrams = i128
 pub type Liters = i128
 
+// A mass in `book`'s ledger, which has been rounded already.
+pub type Kilograms = i128
+
 pub fn mass(volume: Volume, density: Density) -> Milligrams { i128(volume.units) * density.units }
 
 pub data Point { pressure: Pressure, temperature: Temperature }

@@ -44,7 +44,7 @@ expect_full_disk() {
 
 # A short output fails when it's flushed at the end, and a long one partway through.
 "$PROGRAM" sample --days 100 > many
-for command in convert compare; do
+for command in convert compare book; do
   expect_full_disk $command table curve readings
   expect_full_disk $command table curve many
   expect_full_disk $command --help
