@@ -1,8 +1,10 @@
 // The CSV that `book` prints. No cell needs quotes.
 import io
-import ./calendar { day_name }
-import ./figures { cubic_meters, whole_kilograms_as_tonnes }
+import ./booking { Booking }
+import ./calendar { Calendar, day_name }
+import ./figures { cubic_meters, kilograms, whole_kilograms_as_tonnes }
 import ./ledger { Ledger, Line }
+import ./reading { Reading }
 
 const ledger_header = "day,measured,estimated,unbooked,repeats,cautioned,missing,"
   + "measured_t,estimated_t,booked_t,unbooked_m3\n"
@@ -25,4 +27,15 @@ fn ledger_row(label: Str, line: Line) -> Text {
   masses = [line.measured_mass, line.estimated_mass, line.booked_mass()]
   cells = counts.map(count => "{count}") + masses.map(mass => whole_kilograms_as_tonnes(mass))
   "{label},{cells.join(",")},{cubic_meters(line.unbooked_volume)}\n"
+}
+
+pub fn print_estimates(calendar: Calendar, bookings: [Booking], print: fn([u8]) fails io.Error) {
+  print("day,time,volume_m3,source_time,density_kg_m3,mass_kg\n")
+  for booking in bookings {
+    :estimated(source) = booking.status else continue
+    Reading { time, volume, .. } = booking.reading
+    day = day_name(calendar.day(time))
+    mass = kilograms(booking.mass())
+    print("{day},{time},{volume},{source.reading.time},{source.density},{mass}\n")
+  }
 }

@@ -51,6 +51,7 @@ data Book {
   day_start: DayStart = DayStart {},  // when the site's day begins, such as 06:00-05:00
   interval: Interval = 10,            // the slot that should have a reading, which must divide 1440
   reach: Reach = 60,                  // how far an estimate's sources may be from it
+  estimates: Bool,                    // list the estimated readings in place of the ledger
 }
 
 Book is cli.Cli {
@@ -73,7 +74,11 @@ fn book(files: Files, options: Book) {
   bookings = booking.book(lookup, series, options.reach)
   calendar = Calendar { start: options.day_start, interval: options.interval }
   io.with_stdout(print => {
-    book_report.print_ledger(Ledger(calendar, bookings, series.repeats), print)
+    if options.estimates {
+      book_report.print_estimates(calendar, bookings, print)
+    } else {
+      book_report.print_ledger(Ledger(calendar, bookings, series.repeats), print)
+    }
   })
 }
 

@@ -652,6 +652,24 @@ test "book prints each day's measured, estimated and unbooked readings" with sce
     """)
 }
 
+test "--estimates lists each estimate with its source, in time order" with scenarios {
+  rows = each(across_midnight, across_midnight.lines().reversed().join("\n"))
+  with_tool(() => {
+    write_fine_table()
+    write_file("readings", readings_header + rows)
+    expect run_command("book table curve readings --estimates") == CommandResult {
+      stdout: """
+        day,time,volume_m3,source_time,density_kg_m3,mass_kg
+        2026-06-01,2026-06-01T22:10:00Z,12.000,2026-06-01T22:20:00Z,177.600,2131.200
+        2026-06-01,2026-06-01T23:50:00Z,5.000,2026-06-01T23:30:00Z,783.700,3918.500
+        2026-06-02,2026-06-02T00:00:00Z,4.000,2026-06-01T23:30:00Z,783.700,3134.800
+        2026-06-02,2026-06-02T00:30:00Z,3.000,2026-06-02T00:20:00Z,796.700,2390.100
+
+        """,
+    }
+  })
+}
+
 test "both sources have to be within --reach" with scenarios {
   expect_ledger(
     """
@@ -744,7 +762,7 @@ test "rows that differ about one moment are named by their lines" with scenarios
     write_file("readings", readings_header + rows)
     expect run_command("book table curve readings")
       == CommandResult { exit_code: 1, stderr: "density: readings: {problem}\n" }
-    expect run_command("book table curve -", input: readings_header + rows)
+    expect run_command("book table curve - --estimates", input: readings_header + rows)
       == CommandResult { exit_code: 1, stderr: "density: standard input: {problem}\n" }
   })
 }

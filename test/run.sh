@@ -50,6 +50,8 @@ for command in convert compare book; do
   expect_full_disk $command --help
 done
 
+expect_full_disk book table curve readings --estimates
+expect_full_disk book table curve many --estimates
 expect_full_disk sample --days 1
 expect_full_disk sample --days 100
 expect_full_disk --help
