@@ -1,0 +1,65 @@
+#!/usr/bin/env python3
+"""Checks book against its model, on shuffled and repeated rows and with every option varied.
+
+The times crowd around the edges of days, slots and the reach, and are written in several zones.
+"""
+import os
+import random
+import subprocess
+from collections import Counter
+from pathlib import Path
+
+from book_model import COUNTS, MINUTE, SECOND, book, check_lines, parse_time, time_text
+from model import Model, thousandths
+
+SAMPLE = Path(__file__).resolve().parent.parent / "sample"
+FILES = [SAMPLE / "table.csv", SAMPLE / "boundary.csv", "readings.csv"]
+MODEL = Model(*FILES[:2])
+
+# Two liquids and a gas, two uncertain readings, one with each caution, and a vent.
+POINTS = [
+    "7000,10", "6500,15", "3000,20", "5730,20", "5090,15", "4491.5,10.31", "7700,33", "1500,20",
+]
+LITERS = [0, 1, 625, 15_499, 2**63 - 1]
+ZONES = ["Z", "-05:00", "+01:00", "+05:45", "-00:30", "+23:59", "-23:59"]
+STARTS = ["1969-12-31T12:00:00Z", "2028-02-28T23:00:00Z", "2026-12-31T10:00:00Z"]
+
+
+def make_rows(rng):
+    minute, times = parse_time(rng.choice(STARTS)), set()
+    for _ in range(rng.choice([0, 1, 5, 200, 200])):
+        minute += rng.choices([0, 1, 10, 30, 60, 1440, 4320], [9, 9, 30, 20, 9, 2, 1])[0] * MINUTE
+        times.add(minute + rng.choice([0, 0, 0, 0, 1, -1, 1000, SECOND // 2, -SECOND]))
+
+    rows = []
+    for time in sorted(times):
+        figures = f"{rng.choice(POINTS)},{thousandths(rng.choice(LITERS))}"
+        for _ in range(rng.choice([1, 1, 1, 2, 3])):
+            rows.append(f"{time_text(time, rng.choice(ZONES))},{figures}")
+    rng.shuffle(rows)
+    return rows
+
+
+def run(*options):
+    return subprocess.check_output([os.environ["PROGRAM"], "book", *FILES, *options], text=True)
+
+
+seen = Counter()
+for seed in range(150):
+    rng = random.Random(seed)
+    rows = ["time,pressure_kpa,temperature_c,volume_m3", *make_rows(rng)]
+    Path("readings.csv").write_text("\n".join(rows))
+    day_start = rng.choice(["00:00", "06:00", "07:30", "23:59"]) + rng.choice(ZONES)
+    interval, reach = rng.choice([1, 10, 45, 1440]), rng.choice([0, 10, 30, 60, 1440])
+    options = "--day-start", day_start, "--interval", str(interval), "--reach", str(reach)
+    ledger, estimates = book(MODEL, "readings.csv", day_start, interval, reach)
+    try:
+        check_lines(run(*options), ledger)
+        check_lines(run(*options, "--estimates"), estimates)
+    except AssertionError as error:
+        raise SystemExit(f"seed {seed}: {error}")
+
+    seen.update(dict(zip(COUNTS, map(int, ledger[-1].split(",")[1:]))))
+
+# The runs would show little if they missed one of these.
+assert min(seen.values()) > 100, seen
