@@ -51,12 +51,23 @@ pub data Calendar { start: DayStart, interval: Interval }
 pub fn Calendar.slots_per_day(self) -> Int { minutes_per_day / @interval }
 
 pub fn Calendar.day(self, moment: time.Timestamp) -> Day {
+  claim @day_begins(result) <= moment.to_parts().0 < @day_begins(result + 1)
+
   @minutes_since_day_zero(moment).floor_div(minutes_per_day)
 }
 
 // Each day's slots are numbered from 0.
 pub fn Calendar.slot(self, moment: time.Timestamp) -> Int {
+  spec seconds_into_day = moment.to_parts().0 - @day_begins(@day(moment))
+  claim result * @interval * 60 <= seconds_into_day < (result + 1) * @interval * 60
+  claim 0 <= result < @slots_per_day()
+
   @minutes_since_day_zero(moment).floor_mod(minutes_per_day) / @interval
+}
+
+// In seconds since 1970 in UTC, which is the local time less the offset.
+pub spec fn Calendar.day_begins(self, day: Int) -> Int {
+  day * 86_400 + @start.local * 60 - @start.offset * 60
 }
 
 fn Calendar.minutes_since_day_zero(self, moment: time.Timestamp) -> Int {

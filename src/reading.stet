@@ -18,6 +18,8 @@ pub fn Reading.point(self) -> Point { Point(@pressure, @temperature) }
 
 // The time since 1970. A Moment would drop all but the microseconds, and so merge distinct times.
 pub fn Reading.nanoseconds(self) -> i128 {
+  claim result == @time.to_parts().0 * 1_000_000_000 + @time.to_parts().1
+
   (seconds, fraction) = @time.to_parts()
   i128(seconds) * 1_000_000_000 + fraction
 }

@@ -5,6 +5,15 @@ import ./reading { Reading }
 pub data Row { line: Int, reading: Reading }
 
 pub type Series { pub readonly readings: List<Reading>, pub readonly repeats: List<Reading> }
+  claim is_in_order(@readings)
+  claim every repeat in @repeats { @readings.has(repeat) }
+
+// No two share a moment, either.
+pub spec fn is_in_order(readings: [Reading]) -> Bool {
+  every j in 0..readings.size {
+    every i in 0..j { readings[i].nanoseconds() < readings[j].nanoseconds() }
+  }
+}
 
 // Two rows that give different figures for one moment.
 pub data Conflict { first: Row, second: Row }
@@ -15,10 +24,39 @@ pub Conflict is Shown {
   }
 }
 
+spec fn disagree(a: Reading, b: Reading) -> Bool {
+  a.time == b.time
+    and (a.pressure != b.pressure or a.temperature != b.temperature or a.volume != b.volume)
+}
+
 pub fn Series.new(take rows: List<Row>) -> Series {
+  // Each row becomes either a reading or a repeat.
+  claim if succeeds {
+    is_permutation(result.readings + result.repeats, (old rows).map(row => row.reading))
+  }
+
+  // It fails just when two rows disagree, and names two that do.
+  claim if succeeds {
+    every a in old rows {
+      every b in old rows { not disagree(a.reading, b.reading) }
+    }
+  }
+
+  claim if fails Conflict { first, second } {
+    (old rows).has(first) and (old rows).has(second) and disagree(first.reading, second.reading)
+  }
+
   rows.sort_by(row => row.reading.nanoseconds())
   var readings = List<Reading>(), repeats = List<Reading>()
   for at, row in rows {
+    invariant is_permutation(readings + repeats, rows[..at].map(done => done.reading))
+    invariant is_in_order(readings)
+    invariant if at == 0 { readings.is_empty() } else { readings.last() == rows[at - 1].reading }
+    invariant every repeat in repeats { readings.has(repeat) }
+    invariant every j in 0..at {
+      every i in 0..at { not disagree(rows[i].reading, rows[j].reading) }
+    }
+
     if at == 0 or rows[at - 1].reading.nanoseconds() < row.reading.nanoseconds() {
       readings.push(row.reading)
     } else if rows[at - 1].reading == row.reading {
