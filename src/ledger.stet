@@ -3,6 +3,7 @@
 import ./booking { Booking }
 import ./calendar { Calendar, Day }
 import ./reading { Reading }
+import ./series { is_in_order }
 import ./units { Kilograms, Liters, Milligrams }
 
 pub data Line {
@@ -22,8 +23,30 @@ pub fn Line.booked_mass(self) -> Kilograms { @measured_mass + @estimated_mass }
 // `days` has a line for `first_day`, and for each day after it up to the last.
 pub type Ledger { pub readonly first_day: Day, pub readonly days: List<Line> }
 
-// The bookings are in time order.
 pub fn Ledger.new(calendar: Calendar, bookings: [Booking], repeats: [Reading]) -> Ledger {
+  proved require is_in_order(bookings.map(booking => booking.reading))
+
+  // The days run from the earliest reading's to the latest's.
+  claim result.days.is_empty() == bookings.is_empty()
+  claim if not bookings.is_empty() {
+    result.first_day == calendar.day(bookings[0].reading.time)
+      and result.first_day + result.days.size - 1
+        == calendar.day(bookings[bookings.size - 1].reading.time)
+  }
+
+  claim every booking in bookings {
+    0 <= calendar.day(booking.reading.time) - result.first_day < result.days.size
+  }
+
+  // Each line is made from its own day's bookings and repeats.
+  claim every offset, line in result.days {
+    day = result.first_day + offset
+    line == Line {
+      ..line_for(calendar, bookings.filter(booking => calendar.day(booking.reading.time) == day)),
+      repeats: repeats.count(reading => calendar.day(reading.time) == day),
+    }
+  }
+
   if bookings.is_empty() { return Ledger { first_day: 0, days: [] } }
 
   first_day = calendar.day(bookings[0].reading.time)
@@ -32,13 +55,19 @@ pub fn Ledger.new(calendar: Calendar, bookings: [Booking], repeats: [Reading]) -
   repeats_by_day = repeats.group_by(reading => calendar.day(reading.time))
   days = List.filled_by(last_day - first_day + 1, offset => {
     day = first_day + offset
-    line_for(calendar, bookings_by_day.get(day) else [], repeats_by_day.get(day)?.size else 0)
+    Line {
+      ..line_for(calendar, bookings_by_day.get(day) else []),
+      repeats: repeats_by_day.get(day)?.size else 0,
+    }
   })
 
   Ledger { first_day, days }
 }
 
 pub fn Ledger.total(self) -> Line {
+  // The booked tonnes add up down their column, as well as across the total.
+  claim result.booked_mass() == @days.sum(day => day.measured_mass + day.estimated_mass)
+
   Line {
     measured: @days.sum(day => day.measured),
     estimated: @days.sum(day => day.estimated),
@@ -52,22 +81,77 @@ pub fn Ledger.total(self) -> Line {
   }
 }
 
-fn line_for(calendar: Calendar, bookings: [Booking], repeats: Int) -> Line {
+fn line_for(calendar: Calendar, bookings: [Booking]) -> Line {
+  claim result.measured == bookings.count(booking => booking.status is :measured(_, _))
+  claim result.estimated == bookings.count(booking => booking.status is :estimated(_))
+  claim result.unbooked == bookings.count(booking => booking.status is :unbooked)
+  claim result.measured + result.estimated + result.unbooked == bookings.size
+  claim result.missing == empty_slots(calendar, bookings)
+  claim result.cautioned == bookings.count(booking => booking.status is :measured(_, some(_)))
+  claim is_rounded(result.measured_mass, bookings.sum(booking => {
+    if booking.status is :measured(density, _) {
+      booking.reading.volume.units * density.units
+    } else {
+      0
+    }
+  }))
+
+  claim is_rounded(result.estimated_mass, bookings.sum(booking => {
+    if booking.status is :estimated(source) {
+      booking.reading.volume.units * source.density.units
+    } else {
+      0
+    }
+  }))
+
+  claim result.unbooked_volume == bookings.sum(booking => {
+    if booking.status is :unbooked { booking.reading.volume.units } else { 0 }
+  })
+
   measured = bookings.filter(booking => booking.status is :measured(_, _))
   estimated = bookings.filter(booking => booking.status is :estimated(_))
   unbooked = bookings.filter(booking => booking.status is :unbooked)
-  filled_slots = Set.of(bookings.map(booking => calendar.slot(booking.reading.time)))
   Line {
     measured: measured.size,
     estimated: estimated.size,
     unbooked: unbooked.size,
-    repeats,
     cautioned: bookings.count(booking => booking.status is :measured(_, some(_))),
-    missing: calendar.slots_per_day() - filled_slots.size,
+    missing: empty_slots(calendar, bookings),
     measured_mass: rounded(measured.sum(booking => booking.mass())),
     estimated_mass: rounded(estimated.sum(booking => booking.mass())),
     unbooked_volume: unbooked.sum(booking => Liters(booking.reading.volume.units)),
   }
+}
+
+fn empty_slots(calendar: Calendar, bookings: [Booking]) -> Int {
+  spec slots = range_list(0, calendar.slots_per_day())
+  claim result
+    == slots.count(slot => not bookings.any(booking => calendar.slot(booking.reading.time) == slot))
+
+  var filled = Set<Int>()
+  for at, booking in bookings {
+    invariant slots.count(slot => not filled.has(slot)) == slots.size - filled.size
+    invariant every slot in slots {
+      filled.has(slot) == bookings[..at].any(done => calendar.slot(done.reading.time) == slot)
+    }
+
+    spec before = filled
+    own_slot = calendar.slot(booking.reading.time)
+    filled.add(own_slot)
+    proof count_differs_at(
+      slots,
+      own_slot,
+      slot => not before.has(slot),
+      slot => not filled.has(slot),
+    )
+  }
+
+  calendar.slots_per_day() - filled.size
+}
+
+// To the nearest kilogram, with halves going up.
+spec fn is_rounded(kilograms: Int, milligrams: Int) -> Bool {
+  -500_000 <= milligrams - kilograms * 1_000_000 < 500_000
 }
 
 fn rounded(mass: Milligrams) -> Kilograms { (mass + 500_000) / 1_000_000 }
