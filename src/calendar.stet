@@ -48,7 +48,11 @@ pub type Interval = Int where it > 0 and minutes_per_day % it == 0, "must divide
 
 pub data Calendar { start: DayStart, interval: Interval }
 
-pub fn Calendar.slots_per_day(self) -> Int { minutes_per_day / @interval }
+pub fn Calendar.slots_per_day(self) -> Int {
+  claim result * @interval == 24 * 60
+
+  minutes_per_day / @interval
+}
 
 pub fn Calendar.day(self, moment: time.Timestamp) -> Day {
   claim @day_begins(result) <= moment.to_parts().0 < @day_begins(result + 1)

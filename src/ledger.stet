@@ -1,9 +1,10 @@
 // Adds up the bookings by day. The ledger holds the figures that are printed, already rounded, so
 // that its sums are the ones an auditor would get.
-import ./booking { Booking }
+import ./booking { Booking, Reach, book }
 import ./calendar { Calendar, Day }
+import ./lookup { Lookup }
 import ./reading { Reading }
-import ./series { is_in_order }
+import ./series { Series, is_in_order }
 import ./units { Kilograms, Liters, Milligrams }
 
 pub data Line {
@@ -18,12 +19,20 @@ pub data Line {
   unbooked_volume: Liters = 0,
 }
 
-pub fn Line.booked_mass(self) -> Kilograms { @measured_mass + @estimated_mass }
+pub fn Line.booked_mass(self) -> Kilograms {
+  claim result == @measured_mass + @estimated_mass
+
+  @measured_mass + @estimated_mass
+}
 
 // `days` has a line for `first_day`, and for each day after it up to the last.
 pub type Ledger { pub readonly first_day: Day, pub readonly days: List<Line> }
 
-pub fn Ledger.new(calendar: Calendar, bookings: [Booking], repeats: [Reading]) -> Ledger {
+pub fn ledger_for(lookup: Lookup, series: Series, reach: Reach, calendar: Calendar) -> Ledger {
+  Ledger(calendar, book(lookup, series, reach), series.repeats)
+}
+
+fn Ledger.new(calendar: Calendar, bookings: [Booking], repeats: [Reading]) -> Ledger {
   proved require is_in_order(bookings.map(booking => booking.reading))
 
   // The days run from the earliest reading's to the latest's.
@@ -47,6 +56,12 @@ pub fn Ledger.new(calendar: Calendar, bookings: [Booking], repeats: [Reading]) -
     }
   }
 
+  // Each booking is counted once, on its own day.
+  claim every offset, line in result.days {
+    line.measured + line.estimated + line.unbooked
+      == bookings.count(booking => calendar.day(booking.reading.time) == result.first_day + offset)
+  }
+
   if bookings.is_empty() { return Ledger { first_day: 0, days: [] } }
 
   first_day = calendar.day(bookings[0].reading.time)
@@ -65,6 +80,16 @@ pub fn Ledger.new(calendar: Calendar, bookings: [Booking], repeats: [Reading]) -
 }
 
 pub fn Ledger.total(self) -> Line {
+  claim result.measured == @days.sum(day => day.measured)
+  claim result.estimated == @days.sum(day => day.estimated)
+  claim result.unbooked == @days.sum(day => day.unbooked)
+  claim result.repeats == @days.sum(day => day.repeats)
+  claim result.cautioned == @days.sum(day => day.cautioned)
+  claim result.missing == @days.sum(day => day.missing)
+  claim result.measured_mass == @days.sum(day => day.measured_mass)
+  claim result.estimated_mass == @days.sum(day => day.estimated_mass)
+  claim result.unbooked_volume == @days.sum(day => day.unbooked_volume)
+
   // The booked tonnes add up down their column, as well as across the total.
   claim result.booked_mass() == @days.sum(day => day.measured_mass + day.estimated_mass)
 

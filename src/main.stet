@@ -11,7 +11,7 @@ import ./cell_map
 import ./comparison { Comparison }
 import ./daily_report
 import ./inputs { BadInput }
-import ./ledger { Ledger }
+import ./ledger { ledger_for }
 import ./listing
 import ./lookup { Lookup, TemperatureTolerance, Tolerance }
 import ./made_up
@@ -71,13 +71,12 @@ fn Files.read_lookup(self) -> Lookup {
 fn book(files: Files, options: Book) {
   lookup = files.read_lookup()
   series = inputs.read_series(files.readings)
-  bookings = booking.book(lookup, series, options.reach)
   calendar = Calendar { start: options.day_start, interval: options.interval }
   io.with_stdout(print => {
     if options.estimates {
-      book_report.print_estimates(calendar, bookings, print)
+      book_report.print_estimates(calendar, booking.book(lookup, series, options.reach), print)
     } else {
-      book_report.print_ledger(Ledger(calendar, bookings, series.repeats), print)
+      book_report.print_ledger(ledger_for(lookup, series, options.reach, calendar), print)
     }
   })
 }

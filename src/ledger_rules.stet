@@ -1,0 +1,136 @@
+// What holds of the whole ledger, from the rows that were read to the figures that are printed.
+import ./booking { Reach, book }
+import ./calendar { Calendar }
+import ./ledger { Ledger, Line, ledger_for }
+import ./lookup { Lookup }
+import ./series { Row, Series }
+
+pub proof fn every_row_is_counted_once(
+  lookup: Lookup,
+  rows: List<Row>,
+  reach: Reach,
+  calendar: Calendar,
+) {
+  claim if Series(rows) returns series {
+    total = ledger_for(lookup, series, reach, calendar).total()
+    total.measured + total.estimated + total.unbooked + total.repeats == rows.size
+  }
+
+  if Series(rows) returns series {
+    bookings = book(lookup, series, reach)
+    ledger = ledger_for(lookup, series, reach, calendar)
+    days_add_up(
+      bookings,
+      booking => calendar.day(booking.reading.time),
+      ledger.first_day,
+      ledger.days,
+      line => line.measured + line.estimated + line.unbooked,
+    )
+    days_add_up(
+      series.repeats,
+      reading => calendar.day(reading.time),
+      ledger.first_day,
+      ledger.days,
+      line => line.repeats,
+    )
+    prove ledger.days.sum(line => line.measured + line.estimated + line.unbooked)
+      == series.readings.size
+    prove every repeat in series.repeats {
+      0 <= calendar.day(repeat.time) - ledger.first_day < ledger.days.size
+    }
+
+    prove ledger.days.sum(line => line.repeats) == series.repeats.size
+    prove ledger.days.sum(line => line.measured + line.estimated + line.unbooked)
+      == ledger.total().measured + ledger.total().estimated + ledger.total().unbooked
+    permutation_size(series.readings + series.repeats, rows.map(row => row.reading))
+  }
+}
+
+proof fn days_add_up<T: Exact>(
+  items: [T],
+  day_of: fn(T) -> Int,
+  first_day: Int,
+  days: [Line],
+  figure: fn(Line) -> Int,
+) {
+  require every offset, line in days {
+    figure(line) == items.count(item => day_of(item) == first_day + offset)
+  }
+
+  claim days.sum(figure) == items.count(item => first_day <= day_of(item) < first_day + days.size)
+
+  if days.size > 0 {
+    days_add_up(items, day_of, first_day, days[..days.size - 1], figure)
+  }
+}
+
+// The rows' line numbers may differ too.
+pub proof fn order_is_ignored(
+  lookup: Lookup,
+  a: List<Row>,
+  b: List<Row>,
+  reach: Reach,
+  calendar: Calendar,
+) {
+  require is_permutation(a.map(row => row.reading), b.map(row => row.reading))
+
+  claim if Series(a) returns first and Series(b) returns second {
+    ledger_for(lookup, first, reach, calendar) == ledger_for(lookup, second, reach, calendar)
+  }
+
+  if Series(a) returns first and Series(b) returns second {
+    same_readings(a, b)
+    prove is_permutation(first.repeats, second.repeats)
+  }
+}
+
+pub proof fn repeating_changes_only_repeats(
+  lookup: Lookup,
+  a: List<Row>,
+  b: List<Row>,
+  reach: Reach,
+  calendar: Calendar,
+) {
+  require have_same_readings(a, b)
+
+  claim if Series(a) returns first and Series(b) returns second {
+    one = ledger_for(lookup, first, reach, calendar)
+    other = ledger_for(lookup, second, reach, calendar)
+    one.first_day == other.first_day
+      and one.days.size == other.days.size
+      and every offset, line in one.days {
+        other.days[offset] == Line { ..line, repeats: other.days[offset].repeats }
+      }
+  }
+
+  same_readings(a, b)
+}
+
+// Nor does either change whether the rows are refused.
+pub proof fn refusal_is_the_same(a: List<Row>, b: List<Row>) {
+  require have_same_readings(a, b)
+
+  claim (Series(a) succeeds) == (Series(b) succeeds)
+}
+
+// Each may be there any number of times, and in any order.
+pub spec fn have_same_readings(a: [Row], b: [Row]) -> Bool {
+  (every row in a { b.any(other => other.reading == row.reading) })
+    and every row in b { a.any(other => other.reading == row.reading) }
+}
+
+proof fn same_readings(a: List<Row>, b: List<Row>) {
+  require have_same_readings(a, b)
+
+  claim if Series(a) returns first and Series(b) returns second {
+    identical(first.readings, second.readings)
+  }
+
+  if Series(a) returns first and Series(b) returns second {
+    same_members_sorted(
+      first.readings,
+      second.readings,
+      (x, y) => x.nanoseconds() < y.nanoseconds(),
+    )
+  }
+}
