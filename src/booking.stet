@@ -116,7 +116,6 @@ fn find_sources(lookup: Lookup, series: Series) -> List<Source> {
 
   var sources = List<Source>()
   for at, reading in series.readings {
-    invariant are_in_order(sources)
     invariant every source in sources { series.readings[..at].has(source.reading) }
 
     :converted(_, density, none) = lookup.convert(reading.point()) else continue

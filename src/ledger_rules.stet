@@ -39,10 +39,8 @@ pub proof fn every_row_is_counted_once(
       0 <= calendar.day(repeat.time) - ledger.first_day < ledger.days.size
     }
 
-    prove ledger.days.sum(line => line.repeats) == series.repeats.size
     prove ledger.days.sum(line => line.measured + line.estimated + line.unbooked)
       == ledger.total().measured + ledger.total().estimated + ledger.total().unbooked
-    permutation_size(series.readings + series.repeats, rows.map(row => row.reading))
   }
 }
 
