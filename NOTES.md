@@ -43,8 +43,3 @@
 - Times are kept to the nanosecond, and further digits are dropped. A leap second counts as the second after it, so for `book` the two are one moment.
 - Densities are rounded to 0.001 kg/m³, halves up. `compare` adds masses exactly and rounds them only to print them, so one of its columns may not quite add up to its total.
 - `--day-start` is `HH:MM` and then `Z`, `+HH:MM` or `-HH:MM`, each up to 23:59. If it moves a day outside the years 0 to 9999, the year has a sign and six digits, as in `+010000-01-01`.
-- `book`'s day includes its first moment, and is named by the local date on which it begins. Daylight saving isn't followed. The ledger has every day from the earliest reading's to the latest's.
-- Each day is cut into slots of `--interval` minutes, which has to divide 1440. A slot with no reading of any kind is missing, and nothing is booked for it.
-- For `book`, rows with the same moment and figures are one reading and its repeats. If their figures differ, it exits with 1 and names the lines of two that do.
-- `book` calls a converted reading measured. An uncertain one is estimated if the nearest converted readings without a caution, before and after it, are both within `--reach` minutes. It takes the lighter one's density, or on a tie the earlier's. Any other reading is unbooked.
-- A day's measured and estimated tonnes are each summed exactly and rounded once, halves up. Its booked tonnes and the totals are sums of printed figures.
