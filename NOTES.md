@@ -1,10 +1,11 @@
 # Notes
 
 ## Open questions
-- **Should a vent or a lighter cautioned reading between the sources stop an estimate?** It doesn't, as the ticket has it: `book` looks past both. So a reading just before a vent can be booked at a liquid's density. Any estimate between two liquid sources overclaims if the line really held gas. Leaving such readings unbooked would be safer, and would book less.
+- **Should `--method line` run between a liquid source and a gas one?** The ticket makes no exception, but rule 1 forbids it, and the ticket doesn't lift that rule. So if one source's density draws on a liquid entry and the other's on a gas entry, the estimate takes the lighter one's, and lists only that source. Leaving the reading unbooked would break rule 18. A site whose plan draws the line there too still has to rework those estimates.
+- **Should a line stop at supercritical sources too?** Rule 1 names only liquid and gas entries. So a source that draws on supercritical entries alone is joined to any other, even if one is dense and the other light.
 
 ## Rules that must always hold
-1. No density is ever interpolated between liquid and gas entries.
+1. No density is ever interpolated between liquid and gas entries. That goes for estimates too.
 2. A liquid reading never takes its density from a gas entry, nor a gas reading from a liquid one. An uncertain reading counts as neither.
 3. Cells that the boundary doesn't touch give exactly the old integer result.
 4. In a cell that the boundary touches, a reading that's too close to call is marked, and never given a density or a mass. `book`'s estimates are the one exception.
@@ -18,8 +19,10 @@
 12. A caution changes no reading's status, density or mass, and no figure in the rest of `compare`'s report. In `book`, it only keeps the reading from being an estimate's source.
 13. No row of readings is lost without an error.
 14. `book` counts every row once, as measured, estimated, unbooked or a repeat, and its printed ledger adds up exactly, across and down.
-15. An estimate is never denser than either of its sources.
+15. With `lighter`, an estimate is never denser than either of its sources.
 16. Reordering the rows never changes the ledger, and repeating a row changes only `repeats`.
+17. With `line`, an estimate is never lighter than its lighter source, nor denser than its denser one.
+18. The method changes no figure in the ledger but `estimated_t` and `booked_t`.
 
 ## Other rules
 - The tolerances are 25 kPa and 0.25 °C unless the site gives its own.
@@ -42,4 +45,7 @@
 - A reading's whole volume goes to the day of its time. `compare`'s days are in UTC, and one with no readings has no row.
 - Times are kept to the nanosecond, and further digits are dropped. A leap second counts as the second after it, so for `book` the two are one moment.
 - Densities are rounded to 0.001 kg/m³, halves up. `compare` adds masses exactly and rounds them only to print them, so one of its columns may not quite add up to its total.
+- `--method` is `lighter`, the default, or `line`. A line's density is read at the reading's own moment and rounded once, and its mass is the volume times that. `source_time` gives each source whose density was used, earlier first, joined by `/`.
+- With either method, a vent or a cautioned reading between the sources doesn't stop an estimate.
+- A source draws on the entries that have any weight in its density. So a supercritical source may draw on liquid entries or on gas ones.
 - `--day-start` is `HH:MM` and then `Z`, `+HH:MM` or `-HH:MM`, each up to 23:59. If it moves a day outside the years 0 to 9999, the year has a sign and six digits, as in `+010000-01-01`.
