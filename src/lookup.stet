@@ -122,6 +122,25 @@ pub fn Lookup.convert(self, point: Point) -> Outcome {
   :converted(cell, blend.blend(cell, point, chosen), @caution(cell, point))
 }
 
+// Whether an entry of this phase has any weight in a reading's density. The reading's own phase
+// doesn't settle that, since a supercritical one's cell may have liquid entries or gas ones.
+pub fn Lookup.draws_on(self, point: Point, phase: Phase) -> Bool {
+  claim result
+    == (@convert(point) is :converted(cell, _, _)
+      and @sources(cell, point) is some(chosen)
+      and any i in 0..4 {
+        @corner_phase(cell, i) == phase and blend.weights(cell, point, chosen)[i] > 0
+      })
+
+  cell = @grid.cell_at(point) else return false
+  chosen = @sources(cell, point) else return false
+  for corner, weight in blend.weights(cell, point, chosen) {
+    if weight > 0 and @corner_phase(cell, corner) == phase { return true }
+  }
+
+  false
+}
+
 pub fn Lookup.is_touched(self, cell: Cell) -> Bool { @boundary.touches(cell.region()) }
 
 // This is only asked in a touched cell. A supercritical reading there is beside the critical point,

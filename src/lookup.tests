@@ -53,6 +53,26 @@ test "a failed gauge's reading is outside the table" {
   expect at(5000, Temperature.units(extreme)) == "outside"
 }
 
+fn phases_drawn_on(lookup: Lookup, point: Point) -> List<Phase> {
+  Phase.all.filter(phase => lookup.draws_on(point, phase))
+}
+
+test "a reading draws on just the entries that it's converted from" {
+  lookup = small_lookup()
+  expect phases_drawn_on(lookup, Point(5500, each(5, 15))) == [:liquid]
+  expect phases_drawn_on(lookup, Point(4500, each(15, 30))) == [:gas]
+  expect phases_drawn_on(lookup, Point(each(5150, 100), 15)).is_empty()
+}
+
+test "a supercritical reading draws on its cell's liquid entries, if they have any weight" {
+  // With the critical point at 5800 kPa and 31 °C, the curve misses the cell above 6000 kPa.
+  grid = small_lookup().grid
+  points = fixtures.curve[..2] + [CurvePoint { temperature: 31, pressure: 5800 }]
+  lookup = Lookup(grid, Boundary(points, grid.region()), small_lookup().tolerance)
+  expect phases_drawn_on(lookup, Point(7000, 39.99)) == [:liquid, :supercritical]
+  expect phases_drawn_on(lookup, Point(7000, 40)) == [:supercritical]
+}
+
 // Rising numbers that start at 0.
 fn random_axis(edit rng: random.Rng, max_step: Int) -> List<Int> {
   var axis: List<Int> = [0]
