@@ -1,4 +1,5 @@
 // Decides what's booked for each reading, and estimates the uncertain ones from their neighbors.
+import time { Timestamp }
 import ./lookup { Caution, Lookup }
 import ./reading { Reading }
 import ./series { Series }
@@ -10,14 +11,16 @@ pub type Reach = Int where 0 <= it <= 1440
 // A reading that was converted without a caution.
 pub data Source { reading: Reading, density: Density }
 
-pub type Status = measured(Density, Caution?) | estimated(Source) | unbooked
+// The time of the source whose density an estimate used.
+pub type SourceTimes = one(Timestamp)
+
+pub type Status = measured(Density, Caution?) | estimated(Density, SourceTimes) | unbooked
 
 pub data Booking { reading: Reading, status: Status }
 
 pub fn Booking.mass(self) -> Milligrams {
   match @status {
-    :measured(density, _) => mass(@reading.volume, density)
-    :estimated(source) => mass(@reading.volume, source.density)
+    :measured(density, _) | :estimated(density, _) => mass(@reading.volume, density)
     :unbooked => 0
   }
 }
@@ -37,7 +40,7 @@ pub fn book(lookup: Lookup, series: Series, reach: Reach) -> List<Booking> {
   claim every booking in result {
     every before in all_sources {
       every after in all_sources {
-        if booking.status is :estimated(_)
+        if booking.status is :estimated(_, _)
             and are_neighbors(all_sources, before, booking.reading, after) {
           booking.mass() <= booking.reading.volume.units * min(before.density, after.density).units
         }
@@ -63,8 +66,8 @@ pub spec fn follows_its_neighbors(sources: [Source], booking: Booking, reach: In
         if are_neighbors(sources, before, reading, after) {
           if is_within(reach, before.reading, reading)
               and is_within(reach, reading, after.reading) {
-            booking.status
-              == :estimated(if before.density <= after.density { before } else { after })
+            lighter = if before.density <= after.density { before } else { after }
+            booking.status == :estimated(lighter.density, :one(lighter.reading.time))
           } else {
             booking.status is :unbooked
           }
@@ -146,5 +149,6 @@ fn estimate(sources: [Source], reading: Reading, reach: Reach) -> Status {
   after = sources.get(next) else return :unbooked
   farthest = max(now - before.reading.nanoseconds(), after.reading.nanoseconds() - now)
   if farthest > reach * 60_000_000_000 { return :unbooked }
-  :estimated(if after.density < before.density { after } else { before })
+  lighter = if after.density < before.density { after } else { before }
+  :estimated(lighter.density, :one(lighter.reading.time))
 }

@@ -8,23 +8,27 @@ fn gas(at: Int) -> Reading { reading_at(at, 4500) }
 fn uncertain(at: Int) -> Reading { reading_at(at, 5150) }
 fn outside(at: Int) -> Reading { reading_at(at, 100) }
 
+fn taken_from(source: Reading, density: Density) -> Status {
+  :estimated(density, :one(source.time))
+}
+
 fn statuses(readings: [Reading], reach: Reach) -> List<Status> {
   series = Series(readings.map(reading => Row { line: 0, reading }))
   book(small_lookup(), series, reach).map(booking => booking.status)
 }
 
 test "an estimate takes the lighter source, on either side, and the earlier on a tie" {
-  (before, after, source) = each(
-    (liquid(0), gas(2), Source { reading: gas(2), density: 116.667 }),
-    (gas(0), liquid(2), Source { reading: gas(0), density: 116.667 }),
-    (liquid(0), liquid(2), Source { reading: liquid(0), density: 840 }),
+  (before, after, estimated) = each(
+    (liquid(0), gas(2), taken_from(gas(2), 116.667)),
+    (gas(0), liquid(2), taken_from(gas(0), 116.667)),
+    (liquid(0), liquid(2), taken_from(liquid(0), 840)),
   )
-  expect statuses([before, uncertain(1), after], 1)[1] == :estimated(source)
+  expect statuses([before, uncertain(1), after], 1)[1] == estimated
 }
 
 test "only the nearest sources count, and an outside reading is never estimated" {
   readings = [gas(0), liquid(1), uncertain(2), outside(3), uncertain(4), liquid(5), gas(6)]
-  estimated = Status.estimated(Source { reading: liquid(1), density: 840 })
+  estimated = taken_from(liquid(1), 840)
   expect statuses(readings, 1)[2..5] == [estimated, :unbooked, estimated]
 }
 
@@ -43,7 +47,7 @@ test "the reach includes its last nanosecond, and estimates don't extend it" {
     uncertain(30 * minute + 1),
     liquid(40 * minute),
   ]
-  estimated = Status.estimated(Source { reading: gas(0), density: 116.667 })
+  estimated = taken_from(gas(0), 116.667)
   expect statuses(readings, 30)[1..5] == [:unbooked, estimated, estimated, :unbooked]
   expect statuses([gas(0), uncertain(1), gas(2)], 0)[1] == :unbooked
 }

@@ -108,7 +108,7 @@ pub fn Ledger.total(self) -> Line {
 
 fn line_for(calendar: Calendar, bookings: [Booking]) -> Line {
   claim result.measured == bookings.count(booking => booking.status is :measured(_, _))
-  claim result.estimated == bookings.count(booking => booking.status is :estimated(_))
+  claim result.estimated == bookings.count(booking => booking.status is :estimated(_, _))
   claim result.unbooked == bookings.count(booking => booking.status is :unbooked)
   claim result.measured + result.estimated + result.unbooked == bookings.size
   claim result.missing == empty_slots(calendar, bookings)
@@ -122,8 +122,8 @@ fn line_for(calendar: Calendar, bookings: [Booking]) -> Line {
   }))
 
   claim is_rounded(result.estimated_mass, bookings.sum(booking => {
-    if booking.status is :estimated(source) {
-      booking.reading.volume.units * source.density.units
+    if booking.status is :estimated(density, _) {
+      booking.reading.volume.units * density.units
     } else {
       0
     }
@@ -134,7 +134,7 @@ fn line_for(calendar: Calendar, bookings: [Booking]) -> Line {
   })
 
   measured = bookings.filter(booking => booking.status is :measured(_, _))
-  estimated = bookings.filter(booking => booking.status is :estimated(_))
+  estimated = bookings.filter(booking => booking.status is :estimated(_, _))
   unbooked = bookings.filter(booking => booking.status is :unbooked)
   Line {
     measured: measured.size,

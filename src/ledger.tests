@@ -1,4 +1,4 @@
-import ./booking { Source, Status }
+import ./booking { Status }
 import ./calendar { DayStart }
 import ./fixtures { reading_at }
 import ./units { Thousandths, Volume }
@@ -7,9 +7,7 @@ const hour = 3_600_000_000_000
 const quarters = Calendar { start: DayStart {}, interval: 360 }
 const measured = Status.measured(100, none)
 
-fn estimated() -> Status {
-  :estimated(Source { reading: reading_at(0, 4500), density: 100 })
-}
+fn estimated() -> Status { :estimated(100, :one(reading_at(0, 4500).time)) }
 
 fn at_hour(hours: Int, status: Status, volume: Volume = 1) -> Booking {
   Booking { reading: reading_at(hours * hour, 5500, volume), status }
