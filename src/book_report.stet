@@ -32,10 +32,15 @@ fn ledger_row(label: Str, line: Line) -> Text {
 pub fn print_estimates(calendar: Calendar, bookings: [Booking], print: fn([u8]) fails io.Error) {
   print("day,time,volume_m3,source_time,density_kg_m3,mass_kg\n")
   for booking in bookings {
-    :estimated(density, :one(source_time)) = booking.status else continue
+    :estimated(density, times) = booking.status else continue
     Reading { time, volume, .. } = booking.reading
     day = day_name(calendar.day(time))
     mass = kilograms(booking.mass())
+    source_time = match times {
+      :one(only) => "{only}"
+      :both(earlier, later) => "{earlier}/{later}"
+    }
+
     print("{day},{time},{volume},{source_time},{density},{mass}\n")
   }
 }

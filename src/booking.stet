@@ -3,16 +3,19 @@ import time { Timestamp }
 import ./lookup { Caution, Lookup }
 import ./reading { Reading }
 import ./series { Series }
-import ./units { Density, Milligrams, mass }
+import ./units { Density, Milligrams, Thousandths, mass }
 
 // How far a source may be from the reading that it's used for, in minutes.
 pub type Reach = Int where 0 <= it <= 1440
 
+// An estimate takes its lighter source's density, or one on the straight line between the two.
+pub type Method = lighter | line
+
 // A reading that was converted without a caution.
 pub data Source { reading: Reading, density: Density }
 
-// The time of the source whose density an estimate used.
-pub type SourceTimes = one(Timestamp)
+// The time of each source whose density an estimate used, earlier first.
+pub type SourceTimes = one(Timestamp) | both(Timestamp, Timestamp)
 
 pub type Status = measured(Density, Caution?) | estimated(Density, SourceTimes) | unbooked
 
@@ -25,22 +28,24 @@ pub fn Booking.mass(self) -> Milligrams {
   }
 }
 
-pub fn book(lookup: Lookup, series: Series, reach: Reach) -> List<Booking> {
+pub fn book(lookup: Lookup, series: Series, reach: Reach, method: Method) -> List<Booking> {
   claim result.map(booking => booking.reading) == series.readings
   claim every booking in result {
     match lookup.convert(booking.reading.point()) {
       :converted(_, density, caution) => booking.status == :measured(density, caution)
-      :uncertain(_) => follows_its_neighbors(find_sources(lookup, series), booking, reach)
+      :uncertain(_) =>
+        follows_its_neighbors(lookup, find_sources(lookup, series), booking, reach, method)
       :outside => booking.status is :unbooked
     }
   }
 
-  // An estimate is never denser than either of its sources.
+  // With `lighter`, an estimate is never denser than either of its sources.
   spec all_sources = find_sources(lookup, series)
   claim every booking in result {
     every before in all_sources {
       every after in all_sources {
-        if booking.status is :estimated(_, _)
+        if method is :lighter
+            and booking.status is :estimated(_, _)
             and are_neighbors(all_sources, before, booking.reading, after) {
           booking.mass() <= booking.reading.volume.units * min(before.density, after.density).units
         }
@@ -50,13 +55,19 @@ pub fn book(lookup: Lookup, series: Series, reach: Reach) -> List<Booking> {
 
   sources = find_sources(lookup, series)
   series.readings.map(reading => {
-    Booking { reading, status: status_of(lookup, sources, reading, reach) }
+    Booking { reading, status: status_of(lookup, sources, reading, reach, method) }
   })
 }
 
-// An uncertain reading is estimated from the lighter of its neighbors, or the earlier if they tie,
-// if it has both and they're within reach. Otherwise it's unbooked.
-pub spec fn follows_its_neighbors(sources: [Source], booking: Booking, reach: Int) -> Bool {
+// An uncertain reading is estimated from its neighbors, if it has both and they're within reach.
+// Otherwise it's unbooked.
+pub spec fn follows_its_neighbors(
+  lookup: Lookup,
+  sources: [Source],
+  booking: Booking,
+  reach: Int,
+  method: Method,
+) -> Bool {
   reading = booking.reading
   (booking.status is :unbooked or any before in sources {
     any after in sources { are_neighbors(sources, before, reading, after) }
@@ -66,14 +77,51 @@ pub spec fn follows_its_neighbors(sources: [Source], booking: Booking, reach: In
         if are_neighbors(sources, before, reading, after) {
           if is_within(reach, before.reading, reading)
               and is_within(reach, reading, after.reading) {
-            lighter = if before.density <= after.density { before } else { after }
-            booking.status == :estimated(lighter.density, :one(lighter.reading.time))
+            follows_the_method(lookup, before, booking, after, method)
           } else {
             booking.status is :unbooked
           }
         }
       }
     }
+}
+
+// A line uses both sources, unless it would join liquid and gas entries. Any other estimate uses
+// the lighter source, or the earlier if they tie.
+spec fn follows_the_method(
+  lookup: Lookup,
+  before: Source,
+  booking: Booking,
+  after: Source,
+  method: Method,
+) -> Bool {
+  if method is :line and not draw_on_liquid_and_gas(lookup, before, after) {
+    booking.status is :estimated(density, times)
+      and times == :both(before.reading.time, after.reading.time)
+      and is_nearest_to_line(density, before, booking.reading, after)
+  } else {
+    lighter = if before.density <= after.density { before } else { after }
+    booking.status == :estimated(lighter.density, :one(lighter.reading.time))
+  }
+}
+
+spec fn draw_on_liquid_and_gas(lookup: Lookup, a: Source, b: Source) -> Bool {
+  (lookup.draws_on(a.reading.point(), :liquid) or lookup.draws_on(b.reading.point(), :liquid))
+    and (lookup.draws_on(a.reading.point(), :gas) or lookup.draws_on(b.reading.point(), :gas))
+}
+
+// The density is within half a unit of the line, and above it if that's a tie.
+spec fn is_nearest_to_line(
+  density: Density,
+  before: Source,
+  reading: Reading,
+  after: Source,
+) -> Bool {
+  span = after.reading.nanoseconds() - before.reading.nanoseconds()
+  elapsed = reading.nanoseconds() - before.reading.nanoseconds()
+  rise = after.density.units - before.density.units
+  excess = (density.units - before.density.units) * span - rise * elapsed
+  -span < 2 * excess <= span
 }
 
 // The reading is between the two, and no other source is.
@@ -128,19 +176,31 @@ fn find_sources(lookup: Lookup, series: Series) -> List<Source> {
   sources
 }
 
-fn status_of(lookup: Lookup, sources: [Source], reading: Reading, reach: Reach) -> Status {
+fn status_of(
+  lookup: Lookup,
+  sources: [Source],
+  reading: Reading,
+  reach: Reach,
+  method: Method,
+) -> Status {
   match lookup.convert(reading.point()) {
     :converted(_, density, caution) => :measured(density, caution)
-    :uncertain(_) => estimate(sources, reading, reach)
+    :uncertain(_) => estimate(lookup, sources, reading, reach, method)
     :outside => :unbooked
   }
 }
 
 // A binary search keeps a long run of uncertain readings cheap.
-fn estimate(sources: [Source], reading: Reading, reach: Reach) -> Status {
+fn estimate(
+  lookup: Lookup,
+  sources: [Source],
+  reading: Reading,
+  reach: Reach,
+  method: Method,
+) -> Status {
   claim if are_in_order(sources)
       and every source in sources { source.reading.nanoseconds() != reading.nanoseconds() } {
-    follows_its_neighbors(sources, Booking { reading, status: result }, reach)
+    follows_its_neighbors(lookup, sources, Booking { reading, status: result }, reach, method)
   }
 
   now = reading.nanoseconds()
@@ -149,6 +209,30 @@ fn estimate(sources: [Source], reading: Reading, reach: Reach) -> Status {
   after = sources.get(next) else return :unbooked
   farthest = max(now - before.reading.nanoseconds(), after.reading.nanoseconds() - now)
   if farthest > reach * 60_000_000_000 { return :unbooked }
+
+  if method is :line and not would_mix_phases(lookup, before, after) {
+    times = SourceTimes.both(before.reading.time, after.reading.time)
+    return :estimated(density_on_line(before, now, after), times)
+  }
+
   lighter = if after.density < before.density { after } else { before }
   :estimated(lighter.density, :one(lighter.reading.time))
+}
+
+// No density is ever interpolated between liquid and gas entries, not even by way of two sources.
+fn would_mix_phases(lookup: Lookup, before: Source, after: Source) -> Bool {
+  points = [before.reading.point(), after.reading.point()]
+  points.any(point => lookup.draws_on(point, :liquid))
+    and points.any(point => lookup.draws_on(point, :gas))
+}
+
+// Rounding the whole density, and not its rise, sends halves up even where the line falls.
+fn density_on_line(before: Source, now: i128, after: Source) -> Density {
+  require before.reading.nanoseconds() < now <= after.reading.nanoseconds()
+
+  elapsed = now - before.reading.nanoseconds()
+  remaining = after.reading.nanoseconds() - now
+  span = elapsed + remaining
+  scaled = remaining * before.density.units + elapsed * after.density.units
+  Thousandths.units(Int((scaled + span / 2) / span))
 }

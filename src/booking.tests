@@ -12,9 +12,9 @@ fn taken_from(source: Reading, density: Density) -> Status {
   :estimated(density, :one(source.time))
 }
 
-fn statuses(readings: [Reading], reach: Reach) -> List<Status> {
+fn statuses(readings: [Reading], reach: Reach, method: Method = :lighter) -> List<Status> {
   series = Series(readings.map(reading => Row { line: 0, reading }))
-  book(small_lookup(), series, reach).map(booking => booking.status)
+  book(small_lookup(), series, reach, method).map(booking => booking.status)
 }
 
 test "an estimate takes the lighter source, on either side, and the earlier on a tie" {
@@ -50,4 +50,28 @@ test "the reach includes its last nanosecond, and estimates don't extend it" {
   estimated = taken_from(gas(0), 116.667)
   expect statuses(readings, 30)[1..5] == [:unbooked, estimated, estimated, :unbooked]
   expect statuses([gas(0), uncertain(1), gas(2)], 0)[1] == :unbooked
+}
+
+test "a line is rounded once, halves up, whether it rises or falls" {
+  (first, last, at, expected) = each(
+    (Density(780), Density(800), 6, Density(785)),
+    (800, 780, 6, 795),
+    (780, 780.001, 11, 780),
+    (780, 780.001, 12, 780.001),
+    (780.001, 780, 12, 780.001),
+    (780.001, 780, 13, 780),
+    (0, 2000, 23, 1916.667),
+  )
+
+  // The longest line is two days, which overflows 64 bits when it's multiplied by a density.
+  step = each(1, 120 * minute)
+  before = Source { reading: liquid(0), density: first }
+  after = Source { reading: liquid(24 * step), density: last }
+  expect density_on_line(before, at * step, after) == expected
+}
+
+test "a line never joins a liquid and a gas, so the estimate takes the lighter" {
+  expect statuses([liquid(0), uncertain(1), gas(2), uncertain(3), liquid(4)], 1, :line)
+      .filter(status => status is not :measured(_, _))
+    == [taken_from(gas(2), 116.667), taken_from(gas(2), 116.667)]
 }

@@ -1,6 +1,6 @@
 // Adds up the bookings by day. The ledger holds the figures that are printed, already rounded, so
 // that its sums are the ones an auditor would get.
-import ./booking { Booking, Reach, book }
+import ./booking { Booking, Method, Reach, book }
 import ./calendar { Calendar, Day }
 import ./lookup { Lookup }
 import ./reading { Reading }
@@ -28,8 +28,14 @@ pub fn Line.booked_mass(self) -> Kilograms {
 // `days` has a line for `first_day`, and for each day after it up to the last.
 pub type Ledger { pub readonly first_day: Day, pub readonly days: List<Line> }
 
-pub fn ledger_for(lookup: Lookup, series: Series, reach: Reach, calendar: Calendar) -> Ledger {
-  Ledger(calendar, book(lookup, series, reach), series.repeats)
+pub fn ledger_for(
+  lookup: Lookup,
+  series: Series,
+  reach: Reach,
+  method: Method,
+  calendar: Calendar,
+) -> Ledger {
+  Ledger(calendar, book(lookup, series, reach, method), series.repeats)
 }
 
 fn Ledger.new(calendar: Calendar, bookings: [Booking], repeats: [Reading]) -> Ledger {

@@ -1,5 +1,5 @@
 // What holds of the whole ledger, from the rows that were read to the figures that are printed.
-import ./booking { Reach, book }
+import ./booking { Method, Reach, book }
 import ./calendar { Calendar }
 import ./ledger { Ledger, Line, ledger_for }
 import ./lookup { Lookup }
@@ -9,16 +9,17 @@ pub proof fn every_row_is_counted_once(
   lookup: Lookup,
   rows: List<Row>,
   reach: Reach,
+  method: Method,
   calendar: Calendar,
 ) {
   claim if Series(rows) returns series {
-    total = ledger_for(lookup, series, reach, calendar).total()
+    total = ledger_for(lookup, series, reach, method, calendar).total()
     total.measured + total.estimated + total.unbooked + total.repeats == rows.size
   }
 
   if Series(rows) returns series {
-    bookings = book(lookup, series, reach)
-    ledger = ledger_for(lookup, series, reach, calendar)
+    bookings = book(lookup, series, reach, method)
+    ledger = ledger_for(lookup, series, reach, method, calendar)
     days_add_up(
       bookings,
       booking => calendar.day(booking.reading.time),
@@ -68,12 +69,14 @@ pub proof fn order_is_ignored(
   a: List<Row>,
   b: List<Row>,
   reach: Reach,
+  method: Method,
   calendar: Calendar,
 ) {
   require is_permutation(a.map(row => row.reading), b.map(row => row.reading))
 
   claim if Series(a) returns first and Series(b) returns second {
-    ledger_for(lookup, first, reach, calendar) == ledger_for(lookup, second, reach, calendar)
+    ledger_for(lookup, first, reach, method, calendar)
+      == ledger_for(lookup, second, reach, method, calendar)
   }
 
   if Series(a) returns first and Series(b) returns second {
@@ -87,13 +90,14 @@ pub proof fn repeating_changes_only_repeats(
   a: List<Row>,
   b: List<Row>,
   reach: Reach,
+  method: Method,
   calendar: Calendar,
 ) {
   require have_same_readings(a, b)
 
   claim if Series(a) returns first and Series(b) returns second {
-    one = ledger_for(lookup, first, reach, calendar)
-    other = ledger_for(lookup, second, reach, calendar)
+    one = ledger_for(lookup, first, reach, method, calendar)
+    other = ledger_for(lookup, second, reach, method, calendar)
     one.first_day == other.first_day
       and one.days.size == other.days.size
       and every offset, line in one.days {

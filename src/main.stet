@@ -5,7 +5,7 @@ import csv
 import io
 import system
 import ./book_report
-import ./booking { Reach }
+import ./booking { Method, Reach }
 import ./calendar { Calendar, DayStart, Interval }
 import ./cell_map
 import ./comparison { Comparison }
@@ -51,11 +51,15 @@ data Book {
   day_start: DayStart = DayStart {},  // when the site's day begins, such as 06:00-05:00
   interval: Interval = 10,            // the slot that should have a reading, which must divide 1440
   reach: Reach = 60,                  // how far an estimate's sources may be from it
+  method: Method = :lighter,          // use the lighter source's density, or a line between the two
   estimates: Bool,                    // list the estimated readings in place of the ledger
 }
 
 Book is cli.Cli {
-  day_start as "--day-start TIME", interval as "--interval MINUTES", reach as "--reach MINUTES"
+  day_start as "--day-start TIME",
+  interval as "--interval MINUTES",
+  reach as "--reach MINUTES",
+  method as "--method"
 }
 
 data Sample {
@@ -74,9 +78,11 @@ fn book(files: Files, options: Book) {
   calendar = Calendar { start: options.day_start, interval: options.interval }
   io.with_stdout(print => {
     if options.estimates {
-      book_report.print_estimates(calendar, booking.book(lookup, series, options.reach), print)
+      bookings = booking.book(lookup, series, options.reach, options.method)
+      book_report.print_estimates(calendar, bookings, print)
     } else {
-      book_report.print_ledger(ledger_for(lookup, series, options.reach, calendar), print)
+      ledger = ledger_for(lookup, series, options.reach, options.method, calendar)
+      book_report.print_ledger(ledger, print)
     }
   })
 }
