@@ -1,9 +1,11 @@
-"""A plain model of what book prints, written from the ticket, on top of model.py's conversion."""
+"""A plain model of what book prints, written from the tickets, on top of model.py's conversion."""
 import re
 from collections import Counter, defaultdict, namedtuple
 from datetime import datetime, timedelta
+from fractions import Fraction
+from math import floor
 
-from model import half_up, read, thousandths
+from model import half_up, interval as grid_interval, read, thousandths
 
 SECOND = 10**9
 MINUTE = 60 * SECOND
@@ -11,7 +13,7 @@ EPOCH = datetime(1970, 1, 1)
 COUNTS = ["measured", "estimated", "unbooked", "repeats", "cautioned", "missing"]
 AMOUNTS = ["measured_t", "estimated_t", "booked_t", "unbooked_m3"]
 
-Reading = namedtuple("Reading", "time liters status density is_cautioned repeats")
+Reading = namedtuple("Reading", "time point liters status density is_cautioned repeats")
 
 
 def clock_minutes(text):
@@ -43,7 +45,7 @@ def read_readings(model, path):
         _, per_liter = model.book(p, t, 1)
         status = next(name for name in ("converted", "uncertain", "outside") if name in per_liter)
         density, is_cautioned = per_liter.get("new"), "cautioned" in per_liter
-        readings.append(Reading(time, liters, status, density, is_cautioned, count - 1))
+        readings.append(Reading(time, (p, t), liters, status, density, is_cautioned, count - 1))
     return readings
 
 
@@ -57,7 +59,29 @@ def nearest_source(readings, at, step, reach):
     return None
 
 
-def book(model, path, day_start="00:00Z", interval=10, reach=60):
+def phases_drawn_on(model, p, t):
+    """Returns the phases of the entries that have any weight in a converted reading's density."""
+    row, column = grid_interval(model.pressures, p), grid_interval(model.temperatures, t)
+    if model.is_touched(row + column):
+        return {model.phase(p, t)}
+
+    pressures, temperatures = [p] if p in row else row, [t] if t in column else column
+    return {model.phase(cp, ct) for cp in pressures for ct in temperatures}
+
+
+def estimate(model, method, before, time, after):
+    """Returns the density, and the sources that it used."""
+    phases = phases_drawn_on(model, *before.point) | phases_drawn_on(model, *after.point)
+    if method == "lighter" or {"liquid", "gas"} <= phases:
+        source = min(before, after, key=lambda source: (source.density, source.time))
+        return source.density, [source]
+
+    share = Fraction(time - before.time, after.time - before.time)
+    exact = before.density + share * (after.density - before.density)
+    return floor(exact + Fraction(1, 2)), [before, after]
+
+
+def book(model, path, day_start="00:00Z", interval=10, reach=60, method="lighter"):
     """Returns the lines of the ledger, and those of the list of estimates."""
     shift = (offset_minutes(day_start[5:]) - clock_minutes(day_start)) * MINUTE
     readings = read_readings(model, path)
@@ -74,15 +98,15 @@ def book(model, path, day_start="00:00Z", interval=10, reach=60):
             day["measured_t"] += reading.liters * reading.density
             continue
 
-        sources = [nearest_source(readings, at, step, reach) for step in (-1, 1)]
-        if reading.status == "uncertain" and all(sources):
-            source = min(sources, key=lambda source: (source.density, source.time))
-            mass = reading.liters * source.density
+        before, after = (nearest_source(readings, at, step, reach) for step in (-1, 1))
+        if reading.status == "uncertain" and before and after:
+            density, used = estimate(model, method, before, reading.time, after)
+            mass = reading.liters * density
             day["estimated"] += 1
             day["estimated_t"] += mass
             estimates.append(",".join([
                 day_name(number), time_text(reading.time), thousandths(reading.liters),
-                time_text(source.time), thousandths(source.density),
+                "/".join(time_text(source.time) for source in used), thousandths(density),
                 thousandths(half_up(mass, 1000)),
             ]))
         else:

@@ -19,9 +19,12 @@ def run(*arguments):
 
 made_up = run("sample", "--days", str(DAYS))
 Path("readings.csv").write_text(made_up)
-ledger, estimates = book(Model(*FILES[:2]), "readings.csv", day_start="06:00-05:00")
-check_lines(run("book", *FILES, "--day-start", "06:00-05:00"), ledger)
-check_lines(run("book", *FILES, "--day-start", "06:00-05:00", "--estimates"), estimates)
+model = Model(*FILES[:2])
+for method in ("lighter", "line"):
+    ledger, estimates = book(model, "readings.csv", day_start="06:00-05:00", method=method)
+    options = "--day-start", "06:00-05:00", "--method", method
+    check_lines(run("book", *FILES, *options), ledger)
+    check_lines(run("book", *FILES, *options, "--estimates"), estimates)
 
 # The only sources are the first reading, the last, and the one that's a day before the last.
 header, *rows = made_up.splitlines()

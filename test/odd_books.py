@@ -16,9 +16,11 @@ SAMPLE = Path(__file__).resolve().parent.parent / "sample"
 FILES = [SAMPLE / "table.csv", SAMPLE / "boundary.csv", "readings.csv"]
 MODEL = Model(*FILES[:2])
 
-# Two liquids and a gas, two uncertain readings, one with each caution, and a vent.
+# Two liquids and a gas, two uncertain readings, one with each caution, and a vent. Then
+# three supercritical readings, which draw on liquid entries, on gas ones and on neither.
 POINTS = [
     "7000,10", "6500,15", "3000,20", "5730,20", "5090,15", "4491.5,10.31", "7700,33", "1500,20",
+    "8800,32", "7450,37", "7700,38",
 ]
 LITERS = [0, 1, 625, 15_499, 2**63 - 1]
 ZONES = ["Z", "-05:00", "+01:00", "+05:45", "-00:30", "+23:59", "-23:59"]
@@ -53,13 +55,17 @@ for seed in range(150):
     interval, reach = rng.choice([1, 10, 45, 1440]), rng.choice([0, 10, 30, 60, 1440])
     options = "--day-start", day_start, "--interval", str(interval), "--reach", str(reach)
     ledger, estimates = book(MODEL, "readings.csv", day_start, interval, reach)
+    line_ledger, line_estimates = book(MODEL, "readings.csv", day_start, interval, reach, "line")
     try:
         check_lines(run(*options), ledger)
         check_lines(run(*options, "--estimates"), estimates)
+        check_lines(run(*options, "--method", "line"), line_ledger)
+        check_lines(run(*options, "--method", "line", "--estimates"), line_estimates)
     except AssertionError as error:
         raise SystemExit(f"seed {seed}: {error}")
 
     seen.update(dict(zip(COUNTS, map(int, ledger[-1].split(",")[1:]))))
+    seen.update("on a line" if "/" in row else "kept off a line" for row in line_estimates[1:])
 
 # The runs would show little if they missed one of these.
-assert min(seen.values()) > 100, seen
+assert min(seen[kind] for kind in [*COUNTS, "on a line", "kept off a line"]) > 100, seen
