@@ -53,7 +53,44 @@ pub fn book(lookup: Lookup, series: Series, reach: Reach, method: Method) -> Lis
     }
   }
 
+  // With either method, it's no lighter than its lighter source, and no denser than its denser one.
+  claim every booking in result {
+    every before in all_sources {
+      every after in all_sources {
+        if booking.status is :estimated(density, _)
+            and are_neighbors(all_sources, before, booking.reading, after) {
+          min(before.density, after.density) <= density <= max(before.density, after.density)
+        }
+      }
+    }
+  }
+
+  // An estimate between a liquid reading and a gas one has the gas's own density, and no blend.
+  claim every booking in result {
+    every liquid in all_sources {
+      every gas in all_sources {
+        if booking.status is :estimated(density, _)
+            and lookup.boundary.phase(liquid.reading.point()) is :liquid
+            and lookup.boundary.phase(gas.reading.point()) is :gas
+            and (are_neighbors(all_sources, liquid, booking.reading, gas)
+              or are_neighbors(all_sources, gas, booking.reading, liquid)) {
+          density == gas.density
+        }
+      }
+    }
+  }
+
   sources = find_sources(lookup, series)
+  prove every source in sources {
+    point = source.reading.point()
+    (if lookup.boundary.phase(point) is :liquid {
+      lookup.draws_on(point, :liquid) and source.density > 467.6
+    })
+      and if lookup.boundary.phase(point) is :gas {
+        lookup.draws_on(point, :gas) and source.density < 467.6
+      }
+  }
+
   series.readings.map(reading => {
     Booking { reading, status: status_of(lookup, sources, reading, reach, method) }
   })
@@ -183,6 +220,15 @@ fn status_of(
   reach: Reach,
   method: Method,
 ) -> Status {
+  claim match lookup.convert(reading.point()) {
+    :converted(_, density, caution) => result == :measured(density, caution)
+    :uncertain(_) => if are_in_order(sources)
+        and every source in sources { source.reading.nanoseconds() != reading.nanoseconds() } {
+      follows_its_neighbors(lookup, sources, Booking { reading, status: result }, reach, method)
+    }
+    :outside => result is :unbooked
+  }
+
   match lookup.convert(reading.point()) {
     :converted(_, density, caution) => :measured(density, caution)
     :uncertain(_) => estimate(lookup, sources, reading, reach, method)
@@ -229,6 +275,8 @@ fn would_mix_phases(lookup: Lookup, before: Source, after: Source) -> Bool {
 // Rounding the whole density, and not its rise, sends halves up even where the line falls.
 fn density_on_line(before: Source, now: i128, after: Source) -> Density {
   require before.reading.nanoseconds() < now <= after.reading.nanoseconds()
+
+  claim min(before.density, after.density) <= result <= max(before.density, after.density)
 
   elapsed = now - before.reading.nanoseconds()
   remaining = after.reading.nanoseconds() - now
