@@ -1,7 +1,9 @@
 // What holds of the whole ledger, from the rows that were read to the figures that are printed.
 import ./booking { Method, Reach, book }
 import ./calendar { Calendar }
-import ./ledger { Ledger, Line, ledger_for }
+import ./ledger {
+  Ledger, Line, differ_only_in_estimated_mass, estimates_change_only_their_mass, ledger_for,
+}
 import ./lookup { Lookup }
 import ./series { Row, Series }
 
@@ -134,5 +136,28 @@ proof fn same_readings(a: List<Row>, b: List<Row>) {
       second.readings,
       (x, y) => x.nanoseconds() < y.nanoseconds(),
     )
+  }
+}
+
+// `booked_t` follows from the estimated mass.
+pub proof fn method_changes_only_estimated_mass(
+  lookup: Lookup,
+  series: Series,
+  reach: Reach,
+  calendar: Calendar,
+) {
+  claim if ledger_for(lookup, series, reach, :lighter, calendar) returns one
+      and ledger_for(lookup, series, reach, :line, calendar) returns other {
+    differ_only_in_estimated_mass(one, other)
+      and other.total() == Line { ..one.total(), estimated_mass: other.total().estimated_mass }
+  }
+
+  if ledger_for(lookup, series, reach, :lighter, calendar) returns one
+      and ledger_for(lookup, series, reach, :line, calendar) returns other {
+    a = book(lookup, series, reach, :lighter)
+    b = book(lookup, series, reach, :line)
+    estimates_change_only_their_mass(calendar, a, b, series.repeats)
+    prove differ_only_in_estimated_mass(one, other)
+    prove one.days.sum(day => day.measured_mass) == other.days.sum(day => day.measured_mass)
   }
 }
