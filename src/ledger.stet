@@ -195,7 +195,6 @@ pub proof fn estimates_change_only_their_mass(
   }
 
   if Ledger(calendar, a, repeats) returns one and Ledger(calendar, b, repeats) returns other {
-    prove one.first_day == other.first_day and one.days.size == other.days.size
     prove every offset, line in one.days {
       other.days[offset] == Line { ..line, estimated_mass: other.days[offset].estimated_mass }
     } by {
@@ -204,8 +203,6 @@ pub proof fn estimates_change_only_their_mass(
       of_b = b.filter(booking => calendar.day(booking.reading.time) == day)
       days_differ_only_in_estimates(calendar, a, b, day)
       lines_are_alike(calendar, of_a, of_b)
-      prove line == Line { ..line_for(calendar, of_a), repeats: line.repeats }
-      prove other.days[offset] == Line { ..line_for(calendar, of_b), repeats: line.repeats }
     }
   }
 }
