@@ -45,7 +45,4 @@
 - A reading's whole volume goes to the day of its time. `compare`'s days are in UTC, and one with no readings has no row.
 - Times are kept to the nanosecond, and further digits are dropped. A leap second counts as the second after it, so for `book` the two are one moment.
 - Densities are rounded to 0.001 kg/m³, halves up. `compare` adds masses exactly and rounds them only to print them, so one of its columns may not quite add up to its total.
-- `--method` is `lighter`, the default, or `line`. A line's density is read at the reading's own moment and rounded once, and its mass is the volume times that. `source_time` gives each source whose density was used, earlier first, joined by `/`.
-- With either method, a vent or a cautioned reading between the sources doesn't stop an estimate.
-- A source draws on the entries that have any weight in its density. So a supercritical source may draw on liquid entries or on gas ones.
 - `--day-start` is `HH:MM` and then `Z`, `+HH:MM` or `-HH:MM`, each up to 23:59. If it moves a day outside the years 0 to 9999, the year has a sign and six digits, as in `+010000-01-01`.
