@@ -928,3 +928,29 @@ test "it's the entries behind a supercritical source that decide whether a line 
       }
   })
 }
+
+const sample_table: Str = embed "../sample/table.csv"
+const sample_curve: Str = embed "../sample/boundary.csv"
+
+fn with_sample_files(scene: fn()) {
+  with_tool(() => {
+    write_file("table", sample_table)
+    write_file("curve", sample_curve)
+    scene()
+  })
+}
+
+test "a failed meter's 999999 stops the run, though a volume at the limit doesn't" with scenarios {
+  rows = """
+    2026-06-01T00:00:00Z,6500,20,{each("15", "5000")}
+    2026-06-01T00:10:00Z,6500,20,{each("999999", "5000.001")}
+    2026-06-01T00:20:00Z,6500,20,15
+    """
+  with_sample_files(() => {
+    write_file("readings", readings_header + rows)
+    expect run_command("book table curve readings") == CommandResult {
+      exit_code: 1,
+      stderr: "density: readings: volume_m3: must be at most 5000.000 (--max-volume), on line 3\n",
+    }
+  })
+}
