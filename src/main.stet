@@ -18,9 +18,28 @@ import ./made_up
 import ./old_lookup { OldTable }
 import ./reading { Reading }
 import ./units { TablePressure }
+import ./volume_limit { VolumeLimit }
 
 // A plain print can't fail, so it would leave a full disk unreported. cli prints only the help.
 claim never uses Console except [io.with_stdout, cli.read, cli.report]
+
+// No volume above the command line's limit is ever converted, compared or booked.
+claim before listing.row(_, reading) { is_within_limit(reading) }
+claim before Comparison.add(_, _, reading, _) { is_within_limit(reading) }
+
+claim before booking.book(_, series, _, _) {
+  every reading in series.readings { is_within_limit(reading) }
+}
+
+// Nothing else turns a volume into a mass. A Booking is one of those that `booking.book` returned.
+claim never uses units.mass except [listing.row, Comparison.add, booking.Booking.mass]
+
+spec fn is_within_limit(reading: Reading) -> Bool {
+  any cli.read<Command>(_, _, _, _, _) returned command {
+    command is :book(files, _) | :compare(files) | :convert(files)
+      and reading.volume <= files.max_volume.volume
+  }
+}
 
 // Turns metered volumes of carbon dioxide into mass, without blending liquid and gas densities.
 type Command =
@@ -37,6 +56,7 @@ data Files {
   readings: cli.FileOrDash,  // CSV of time, pressure_kpa, temperature_c and volume_m3, or -
   pressure_tolerance: TablePressure = 25,  // how far the pressure gauge may be off
   temperature_tolerance: TemperatureTolerance = 0.25,  // how far the thermometer may be off
+  max_volume: VolumeLimit = VolumeLimit { volume: 5000 },  // a larger volume stops the run
 }
 
 Files is cli.Cli {
@@ -44,7 +64,8 @@ Files is cli.Cli {
   boundary as "BOUNDARY",
   readings as "READINGS",
   pressure_tolerance as "--pressure-tolerance KPA",
-  temperature_tolerance as "--temperature-tolerance DEGREES"
+  temperature_tolerance as "--temperature-tolerance DEGREES",
+  max_volume as "--max-volume M3"
 }
 
 data Book {
