@@ -23,6 +23,7 @@
 16. Reordering the rows never changes the ledger, and repeating a row changes only `repeats`.
 17. With `line`, an estimate is never lighter than its lighter source, nor denser than its denser one.
 18. The method changes no figure in the ledger but `estimated_t` and `booked_t`.
+19. No volume above the limit is ever converted, compared or booked.
 
 ## Other rules
 - The tolerances are 25 kPa and 0.25 °C unless the site gives its own.
@@ -33,6 +34,7 @@
 - An uncertain reading's low and high figures come from its own cell alone, so they needn't bound its true mass.
 - For `convert` and `compare`, two rows with the same time are two readings, since they may come from two meters.
 - A negative volume is refused.
+- `--max-volume` is written as the volume column is, so it may have spaces around it or a negative exponent, but `1e3` is refused.
 - The curve runs straight between its points, and has to rise. Unless it spans the table, it has to reach 30.9 °C, and it may stop there, just short of the real critical point. Its last point is taken as the critical point: anything hotter is gas below that pressure, and supercritical otherwise.
 - The curve touches a cell even if it only meets an edge or a corner. An entry exactly on the curve is never used.
 - A reading on the line between two cells belongs to the higher or hotter one. The table's own edges are inside it.

@@ -7,6 +7,7 @@ import ./grid { Entry, Grid, GridProblem }
 import ./lookup { Lookup, Tolerance }
 import ./reading { Reading }
 import ./series { Row, Series }
+import ./volume_limit { VolumeLimit }
 
 pub data BadInput { file: Text, problem: Text }
 
@@ -25,16 +26,32 @@ pub fn read_lookup(table_file: cli.File, curve_file: cli.File, tolerance: Tolera
 }
 
 // Holds only one reading in memory at a time.
-pub fn each_reading<E>(file: cli.FileOrDash, handle: fn(Reading) fails E) {
-  each_record<Reading, E>(io.reader_or_stdin(file.path()), (reading, _) => handle(reading))
+pub fn each_reading<E>(file: cli.FileOrDash, limit: VolumeLimit, handle: fn(Reading) fails E) {
+  each_row(io.reader_or_stdin(file.path()), limit, row => handle(row.reading))
 }
 
-pub fn read_series(file: cli.FileOrDash) -> Series {
+pub fn read_series(file: cli.FileOrDash, limit: VolumeLimit) -> Series {
+  claim if succeeds {
+    every reading in result.readings { reading.volume <= limit.volume }
+  }
+
   input = io.reader_or_stdin(file.path())
   name = copy input.name
   var rows = List<Row>()
-  each_record(input, (reading: Reading, line: Int) => rows.push(Row { line, reading }))
+  each_row(input, limit, row => rows.push(row))
   Series(rows) catch e { fail BadInput { file: name, problem: "{e}" } }
+}
+
+fn each_row<E>(take input: io.Reader, limit: VolumeLimit, handle: fn(Row) fails E) {
+  name = copy input.name
+  each_record(input, (reading: Reading, line: Int) => {
+    if reading.volume > limit.volume {
+      problem = "volume_m3: must be at most {limit} (--max-volume), on line {line}"
+      fail BadInput { file: name, problem }
+    }
+
+    handle(Row { line, reading })
+  })
 }
 
 fn read_records<T: csv.Csv + Owned + Copy>(file: cli.File) -> List<T> {

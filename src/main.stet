@@ -95,7 +95,7 @@ fn Files.read_lookup(self) -> Lookup {
 
 fn book(files: Files, options: Book) {
   lookup = files.read_lookup()
-  series = inputs.read_series(files.readings)
+  series = inputs.read_series(files.readings, files.max_volume)
   calendar = Calendar { start: options.day_start, interval: options.interval }
   io.with_stdout(print => {
     if options.estimates {
@@ -112,7 +112,7 @@ fn compare(files: Files) {
   lookup = files.read_lookup()
   old_table = OldTable(lookup.grid)
   var comparison = Comparison()
-  inputs.each_reading(files.readings, reading => {
+  inputs.each_reading(files.readings, files.max_volume, reading => {
     comparison.add(lookup, reading, old_table.density_at(reading.point()))
   })
 
@@ -129,7 +129,11 @@ fn convert(files: Files) {
   lookup = files.read_lookup()
   io.with_stdout(print => {
     print(listing.header)
-    inputs.each_reading(files.readings, reading => print(listing.row(lookup, reading)))
+    inputs.each_reading(
+      files.readings,
+      files.max_volume,
+      reading => print(listing.row(lookup, reading)),
+    )
   })
 }
 

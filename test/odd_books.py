@@ -43,7 +43,8 @@ def make_rows(rng):
 
 
 def run(*options):
-    return subprocess.check_output([os.environ["PROGRAM"], "book", *FILES, *options], text=True)
+    command = [os.environ["PROGRAM"], "book", *FILES, "--max-volume", thousandths(max(LITERS))]
+    return subprocess.check_output([*command, *options], text=True)
 
 
 seen = Counter()

@@ -80,6 +80,7 @@ for seed in range(150):
         os.environ["PROGRAM"], "compare", "table.csv", "curve.csv", "readings.csv",
         "--pressure-tolerance", decimal(tolerance[0], 1),
         "--temperature-tolerance", decimal(tolerance[1], 2),
+        "--max-volume", decimal(max(LITERS), 3),
     ], encoding="utf-8")
     expected = Model("table.csv", "curve.csv", tolerance).report("readings.csv")
     try:
