@@ -996,3 +996,16 @@ test "and it's named if it's given anything else" with scenarios {
     expect result.exit_code == 2 and result.stdout == "" and result.stderr.contains("--max-volume")
   })
 }
+
+test "book refuses a week that's overlapped by a copy 1 ms later" with scenarios {
+  with_sample_files(() => {
+    week = run_command("sample --days 7").stdout
+    expect run_command("book table curve -", input: week).stdout.ends_with(",11312.962,17.943\n")
+
+    write_file("readings", week + week[readings_header.size..].replace("Z,", ".001Z,"))
+    expect run_command("book table curve readings") == CommandResult {
+      exit_code: 1,
+      stderr: "density: readings: lines 2 and 1010 are less than a second apart\n",
+    }
+  })
+}
