@@ -2,7 +2,7 @@
 import time { Timestamp }
 import ./lookup { Caution, Lookup }
 import ./reading { Reading }
-import ./series { Series }
+import ./series { Series, are_a_second_apart }
 import ./units { Density, Milligrams, Thousandths, mass }
 
 // How far a source may be from the reading that it's used for, in minutes.
@@ -30,6 +30,7 @@ pub fn Booking.mass(self) -> Milligrams {
 
 pub fn book(lookup: Lookup, series: Series, reach: Reach, method: Method) -> List<Booking> {
   claim result.map(booking => booking.reading) == series.readings
+  claim are_a_second_apart(result.map(booking => booking.reading))
   claim every booking in result {
     match lookup.convert(booking.reading.point()) {
       :converted(_, density, caution) => booking.status == :measured(density, caution)

@@ -6,12 +6,21 @@ pub data Row { line: Int, reading: Reading }
 
 pub type Series { pub readonly readings: List<Reading>, pub readonly repeats: List<Reading> }
   claim is_in_order(@readings)
+  claim are_a_second_apart(@readings)
   claim every repeat in @repeats { @readings.has(repeat) }
 
 // No two share a moment, either.
 pub spec fn is_in_order(readings: [Reading]) -> Bool {
   every j in 0..readings.size {
     every i in 0..j { readings[i].nanoseconds() < readings[j].nanoseconds() }
+  }
+}
+
+pub spec fn are_a_second_apart(readings: [Reading]) -> Bool {
+  every j in 0..readings.size {
+    every i in 0..j {
+      readings[j].nanoseconds() - readings[i].nanoseconds() >= 1_000_000_000
+    }
   }
 }
 
