@@ -1,12 +1,12 @@
-import ./fixtures { reading_at, small_lookup }
+import ./fixtures { reading_at, second, small_lookup }
 import ./series { Row }
 
-const minute = 60_000_000_000
+const minute = 60 * second
 
-fn liquid(at: Int) -> Reading { reading_at(at, 5500) }
-fn gas(at: Int) -> Reading { reading_at(at, 4500) }
-fn uncertain(at: Int) -> Reading { reading_at(at, 5150) }
-fn outside(at: Int) -> Reading { reading_at(at, 100) }
+fn liquid(seconds: Int) -> Reading { reading_at(seconds * second, 5500) }
+fn gas(seconds: Int) -> Reading { reading_at(seconds * second, 4500) }
+fn uncertain(seconds: Int) -> Reading { reading_at(seconds * second, 5150) }
+fn outside(seconds: Int) -> Reading { reading_at(seconds * second, 100) }
 
 fn taken_from(source: Reading, density: Density) -> Status {
   :estimated(density, :one(source.time))
@@ -39,16 +39,16 @@ test "an estimate needs a source on both sides" {
 }
 
 test "the reach includes its last nanosecond, and estimates don't extend it" {
+  estimated = taken_from(gas(0), 116.667)
+  (beyond, at_edge) = each((0, estimated), (1, Status.unbooked))
   readings = [
     gas(0),
-    uncertain(10 * minute - 1),
-    uncertain(10 * minute),
-    uncertain(30 * minute),
-    uncertain(30 * minute + 1),
-    liquid(40 * minute),
+    reading_at(10 * minute - beyond, 5150),
+    uncertain(20 * 60),
+    reading_at(30 * minute + beyond, 5150),
+    liquid(40 * 60),
   ]
-  estimated = taken_from(gas(0), 116.667)
-  expect statuses(readings, 30)[1..5] == [:unbooked, estimated, estimated, :unbooked]
+  expect statuses(readings, 30)[1..4] == [at_edge, estimated, at_edge]
   expect statuses([gas(0), uncertain(1), gas(2)], 0)[1] == :unbooked
 }
 
@@ -66,7 +66,7 @@ test "a line is rounded once, halves up, whether it rises or falls" {
   // The longest line is two days, which overflows 64 bits when it's multiplied by a density.
   step = each(1, 120 * minute)
   before = Source { reading: liquid(0), density: first }
-  after = Source { reading: liquid(24 * step), density: last }
+  after = Source { reading: reading_at(24 * step, 5500), density: last }
   expect density_on_line(before, at * step, after) == expected
 }
 

@@ -35,6 +35,8 @@ pub fn small_lookup() -> Lookup {
   Lookup(grid, Boundary(curve, grid.region()), tolerance)
 }
 
+pub const second = 1_000_000_000
+
 // A reading at 15 °C, on the first day of 1970.
 pub fn reading_at(nanoseconds: Int, pressure: Pressure, volume: Volume = 1) -> Reading {
   Reading { time: time.Timestamp.from_nanos(nanoseconds), pressure, temperature: 15, volume }

@@ -851,14 +851,15 @@ test "a line may fall, rise or be level, and fractions of a second count" with s
       2026-06-01T00:32:00Z,6000,19,10
       2026-06-01T00:40:00Z,5660,19.5,2
       2026-06-01T00:50:00Z,6000,19,10
-      2026-06-01T00:50:00.25Z,5660,19.5,1
-      2026-06-01T00:50:02.5Z,6000,20,10
+      2026-06-01T00:50:01.25Z,5660,19.5,1
+      2026-06-01T00:50:12.5Z,6000,20,10
+      2026-06-01T00:50:13.5Z,6000,20,5000
       """,
     """
       2026-06-01,2026-06-01T00:01:00Z,100.000,2026-06-01T00:00:00Z/2026-06-01T00:16:00Z,795.888,79588.800
       2026-06-01,2026-06-01T00:17:00Z,100.000,2026-06-01T00:16:00Z/2026-06-01T00:32:00Z,784.513,78451.300
       2026-06-01,2026-06-01T00:40:00Z,2.000,2026-06-01T00:32:00Z/2026-06-01T00:50:00Z,796.700,1593.400
-      2026-06-01,2026-06-01T00:50:00.25Z,1.000,2026-06-01T00:50:00Z/2026-06-01T00:50:02.5Z,795.400,795.400
+      2026-06-01,2026-06-01T00:50:01.25Z,1.000,2026-06-01T00:50:00Z/2026-06-01T00:50:12.5Z,795.400,795.400
       """,
     options: "--method line",
   )
@@ -1006,6 +1007,24 @@ test "book refuses a week that's overlapped by a copy 1 ms later" with scenarios
     expect run_command("book table curve readings") == CommandResult {
       exit_code: 1,
       stderr: "density: readings: lines 2 and 1010 are less than a second apart\n",
+    }
+  })
+}
+
+test "only book refuses rows that are less than a second apart" with scenarios {
+  last = each("2026-06-01T01:59:59.001+02:00,6000,19,15", "2026-06-01T00:00:00.25Z,5660,19.5,1")
+  rows = "2026-06-01T00:00:00Z,6000,19,15\n2026-06-01T00:10:00Z,6000,19,15\n{last}"
+  stderr = "density: readings: lines 2 and 4 are less than a second apart\n"
+  with_tool(() => {
+    write_fine_table()
+    write_file("readings", readings_header + rows)
+    for options in ["", "--method line --estimates"] {
+      expect run_command("book table curve readings {options}")
+        == CommandResult { exit_code: 1, stderr }
+    }
+
+    for command in ["convert", "compare"] {
+      expect run_command("{command} table curve readings").exit_code == 0
     }
   })
 }

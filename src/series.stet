@@ -1,6 +1,8 @@
 // Puts one meter's rows in time order, and sets aside those that repeat a reading.
 import ./reading { Reading }
 
+const least_gap = 1_000_000_000  // nanoseconds
+
 // A reading, and the line of the file that it's on.
 pub data Row { line: Int, reading: Reading }
 
@@ -24,18 +26,25 @@ pub spec fn are_a_second_apart(readings: [Reading]) -> Bool {
   }
 }
 
-// Two rows that give different figures for one moment.
+// Two rows that give different figures for one moment, or two moments that are less than a second
+// apart, as overlapping exports have if their clocks differ.
 pub data Conflict { first: Row, second: Row }
 
 pub Conflict is Shown {
   fn text(self) -> Text {
-    "lines {@first.line} and {@second.line} have different figures for {@first.reading.time}"
+    lines = "lines {min(@first.line, @second.line)} and {max(@first.line, @second.line)}"
+    if @first.reading.time != @second.reading.time { return "{lines} are less than a second apart" }
+
+    "{lines} have different figures for {@first.reading.time}"
   }
 }
 
-spec fn disagree(a: Reading, b: Reading) -> Bool {
-  a.time == b.time
-    and (a.pressure != b.pressure or a.temperature != b.temperature or a.volume != b.volume)
+spec fn conflict(a: Reading, b: Reading) -> Bool {
+  if a.time == b.time {
+    a.pressure != b.pressure or a.temperature != b.temperature or a.volume != b.volume
+  } else {
+    -1_000_000_000 < a.nanoseconds() - b.nanoseconds() < 1_000_000_000
+  }
 }
 
 pub fn Series.new(take rows: List<Row>) -> Series {
@@ -44,15 +53,15 @@ pub fn Series.new(take rows: List<Row>) -> Series {
     is_permutation(result.readings + result.repeats, (old rows).map(row => row.reading))
   }
 
-  // It fails just when two rows disagree, and names two that do.
+  // It fails just when two rows conflict, and names two that do.
   claim if succeeds {
     every a in old rows {
-      every b in old rows { not disagree(a.reading, b.reading) }
+      every b in old rows { not conflict(a.reading, b.reading) }
     }
   }
 
   claim if fails Conflict { first, second } {
-    (old rows).has(first) and (old rows).has(second) and disagree(first.reading, second.reading)
+    (old rows).has(first) and (old rows).has(second) and conflict(first.reading, second.reading)
   }
 
   rows.sort_by(row => row.reading.nanoseconds())
@@ -61,10 +70,10 @@ pub fn Series.new(take rows: List<Row>) -> Series {
     invariant is_permutation(readings + repeats, rows[..at].map(done => done.reading))
     invariant every repeat in repeats { readings.has(repeat) }
     invariant every j in 0..at {
-      every i in 0..at { not disagree(rows[i].reading, rows[j].reading) }
+      every i in 0..at { not conflict(rows[i].reading, rows[j].reading) }
     }
 
-    if at == 0 or rows[at - 1].reading.nanoseconds() < row.reading.nanoseconds() {
+    if at == 0 or row.reading.nanoseconds() - rows[at - 1].reading.nanoseconds() >= least_gap {
       readings.push(row.reading)
     } else if rows[at - 1].reading == row.reading {
       repeats.push(row.reading)

@@ -3,6 +3,7 @@ import re
 from collections import Counter, defaultdict, namedtuple
 from datetime import datetime, timedelta
 from fractions import Fraction
+from itertools import combinations
 from math import floor
 
 from model import half_up, interval as grid_interval, read, thousandths
@@ -47,6 +48,13 @@ def read_readings(model, path):
         density, is_cautioned = per_liter.get("new"), "cautioned" in per_liter
         readings.append(Reading(time, (p, t), liters, status, density, is_cautioned, count - 1))
     return readings
+
+
+def crowded_lines(path):
+    """Returns each pair of lines whose moments differ by less than a second, the lower first."""
+    times = [parse_time(time) for time, in read(path, "time")]
+    pairs = combinations(enumerate(times, start=2), 2)
+    return {(a, b) for (a, one), (b, other) in pairs if 0 < abs(one - other) < SECOND}
 
 
 def nearest_source(readings, at, step, reach):

@@ -2,14 +2,18 @@
 """Checks book against its model, on shuffled and repeated rows and with every option varied.
 
 The times crowd around the edges of days, slots and the reach, and are written in several zones.
+Rows that are less than a second apart have to be refused, and are then dropped to book the rest.
 """
 import os
 import random
+import re
 import subprocess
 from collections import Counter
 from pathlib import Path
 
-from book_model import COUNTS, MINUTE, SECOND, book, check_lines, parse_time, time_text
+from book_model import (
+    COUNTS, MINUTE, SECOND, book, check_lines, crowded_lines, parse_time, time_text,
+)
 from model import Model, thousandths
 
 SAMPLE = Path(__file__).resolve().parent.parent / "sample"
@@ -25,6 +29,7 @@ POINTS = [
 LITERS = [0, 1, 625, 15_499, 2**63 - 1]
 ZONES = ["Z", "-05:00", "+01:00", "+05:45", "-00:30", "+23:59", "-23:59"]
 STARTS = ["1969-12-31T12:00:00Z", "2028-02-28T23:00:00Z", "2026-12-31T10:00:00Z"]
+COMMAND = [os.environ["PROGRAM"], "book", *FILES, "--max-volume", thousandths(max(LITERS))]
 
 
 def make_rows(rng):
@@ -43,8 +48,14 @@ def make_rows(rng):
 
 
 def run(*options):
-    command = [os.environ["PROGRAM"], "book", *FILES, "--max-volume", thousandths(max(LITERS))]
-    return subprocess.check_output([*command, *options], text=True)
+    return subprocess.check_output([*COMMAND, *options], text=True)
+
+
+def check_refused(pairs):
+    result = subprocess.run(COMMAND, capture_output=True, text=True)
+    named = re.search(r"lines (\d+) and (\d+) are less than a second apart", result.stderr)
+    assert result.returncode == 1 and result.stdout == "" and named, result
+    assert (int(named[1]), int(named[2])) in pairs, result
 
 
 seen = Counter()
@@ -52,6 +63,13 @@ for seed in range(150):
     rng = random.Random(seed)
     rows = ["time,pressure_kpa,temperature_c,volume_m3", *make_rows(rng)]
     Path("readings.csv").write_text("\n".join(rows))
+    if pairs := crowded_lines("readings.csv"):
+        check_refused(pairs)
+        seen["refused"] += 1
+        dropped = {line for _, line in pairs}
+        kept = [row for line, row in enumerate(rows, start=1) if line not in dropped]
+        Path("readings.csv").write_text("\n".join(kept))
+
     day_start = rng.choice(["00:00", "06:00", "07:30", "23:59"]) + rng.choice(ZONES)
     interval, reach = rng.choice([1, 10, 45, 1440]), rng.choice([0, 10, 30, 60, 1440])
     options = "--day-start", day_start, "--interval", str(interval), "--reach", str(reach)
@@ -70,3 +88,4 @@ for seed in range(150):
 
 # The runs would show little if they missed one of these.
 assert min(seen[kind] for kind in [*COUNTS, "on a line", "kept off a line"]) > 100, seen
+assert seen["refused"] > 30, seen
