@@ -1,10 +1,7 @@
-const table_region = Region { low: 3000, high: 9000, cold: 0, hot: 50 }
+import ./fixtures { curve_up_to_20 }
 
-const points: List<CurvePoint> = [
-  CurvePoint { temperature: 0, pressure: 3500 },
-  CurvePoint { temperature: 20, pressure: 5700 },
-  CurvePoint { temperature: 31, pressure: 7400 },
-]
+const table_region = Region { low: 3000, high: 9000, cold: 0, hot: 50 }
+const points = fixtures.curve
 
 fn curve() -> Boundary { Boundary(points.reversed(), table_region) }
 
@@ -46,7 +43,7 @@ test "the boundary could continue lower and colder than the curve's first point"
 }
 
 test "it could continue higher and hotter than the last, unless that's the critical point" {
-  short = Boundary(points[..2], Region { ..table_region, hot: 20 })
+  short = Boundary(curve_up_to_20, Region { ..table_region, hot: 20 })
   region = Region { low: 5700.1, high: 5700.1, cold: 20, hot: 20.01 }
   expect short.could_continue_into(region)
   expect not short.could_continue_into(Region { ..region, hot: 20 })
@@ -66,15 +63,16 @@ test "a curve has to rise" {
 test "a curve that's cut short is refused, unless the table stops there too" {
   expect Boundary([], table_region) fails :too_short
   expect Boundary(points[1..], table_region) fails :starts_late
-  expect Boundary(points[..2], table_region) fails :ends_early
-  expect Boundary(points[..2], Region { ..table_region, hot: 20 }).points.size == 2
+  expect Boundary(curve_up_to_20, table_region) fails :ends_early
+  expect Boundary(curve_up_to_20, Region { ..table_region, hot: 20 }).points == curve_up_to_20
 }
 
 test "30.9 °C counts as the critical point, and anything less doesn't" {
   last = CurvePoint { temperature: 30.9, pressure: 7400 }
-  expect Boundary([points[0], last], table_region) succeeds
+  rest = points[..points.size - 1]
+  expect Boundary(rest + [last], table_region) succeeds
   expect Boundary(
-    [points[0], CurvePoint { ..last, temperature: 30.89 }],
+    rest + [CurvePoint { ..last, temperature: 30.89 }],
     table_region,
   ) fails :ends_early
 }

@@ -23,11 +23,19 @@ pub const entries: List<Entry> = List.filled_by(16, i => {
   Entry { pressure: pressures[i / 4], temperature: temperatures[i % 4], density: densities[i] }
 })
 
+// It bends only at 20 °C.
 pub const curve: List<CurvePoint> = [
   CurvePoint { temperature: 0, pressure: 3500 },
+  CurvePoint { temperature: 5, pressure: 4050 },
+  CurvePoint { temperature: 10, pressure: 4600 },
+  CurvePoint { temperature: 15, pressure: 5150 },
   CurvePoint { temperature: 20, pressure: 5700 },
+  CurvePoint { temperature: 23.3, pressure: 6210 },
+  CurvePoint { temperature: 26.6, pressure: 6720 },
   CurvePoint { temperature: 31, pressure: 7400 },
 ]
+
+pub const curve_up_to_20: List<CurvePoint> = curve[..5]
 
 pub fn small_lookup() -> Lookup {
   grid = Grid(entries)

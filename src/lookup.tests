@@ -67,7 +67,11 @@ test "a reading draws on just the entries that it's converted from" {
 test "a supercritical reading draws on its cell's liquid entries, if they have any weight" {
   // With the critical point at 5800 kPa and 31 °C, the curve misses the cell above 6000 kPa.
   grid = small_lookup().grid
-  points = fixtures.curve[..2] + [CurvePoint { temperature: 31, pressure: 5800 }]
+  points = fixtures.curve_up_to_20 + [
+    CurvePoint { temperature: 23.3, pressure: 5730 },
+    CurvePoint { temperature: 26.6, pressure: 5760 },
+    CurvePoint { temperature: 31, pressure: 5800 },
+  ]
   lookup = Lookup(grid, Boundary(points, grid.region()), small_lookup().tolerance)
   expect phases_drawn_on(lookup, Point(7000, 39.99)) == [:liquid, :supercritical]
   expect phases_drawn_on(lookup, Point(7000, 40)) == [:supercritical]
@@ -78,6 +82,24 @@ fn random_axis(edit rng: random.Rng, max_step: Int) -> List<Int> {
   var axis: List<Int> = [0]
   for i in 0..rng.between(1, 4) { axis.push(axis[i] + rng.between(1, max_step)) }
   axis
+}
+
+// A long stretch of the curve is cut into pieces of at most 5 °C.
+fn random_curve(
+  edit rng: random.Rng,
+  pressure_step: Int,
+  temperature_step: Int,
+) -> List<(Int, Int)> {
+  var curve: List<(Int, Int)> = [(rng.below(pressure_step), 3100)]
+  for _ in 0..rng.between(1, 4) {
+    (p, t) = curve[curve.size - 1]
+    run = rng.between(1, temperature_step)
+    pieces = run.ceil_div(500)
+    rise = rng.between(pieces, pressure_step)
+    for i in 1..=pieces { curve.push((p + rise * i / pieces, t + run * i / pieces)) }
+  }
+
+  curve
 }
 
 // A table and a curve in plain units, for a model that shares no code with the lookup.
@@ -94,12 +116,7 @@ data World {
 fn World.new(edit rng: random.Rng, pressure_step: Int, temperature_step: Int) -> World {
   pressures = random_axis(edit rng, pressure_step)
   temperatures = random_axis(edit rng, temperature_step).map(t => t + 3100)
-  var curve = List<(Int, Int)>(), height = rng.below(pressure_step)
-  for t in random_axis(edit rng, temperature_step) {
-    curve.push((height, t + 3100))
-    height += rng.between(1, pressure_step)
-  }
-
+  curve = random_curve(edit rng, pressure_step, temperature_step)
   tolerance = (rng.below(pressure_step / 2), rng.below(temperature_step / 2))
   var world = World { pressures, temperatures, densities: Map(), curve, tolerance }
   for p in pressures {

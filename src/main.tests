@@ -598,11 +598,14 @@ test "a curve that's cut short is refused" with scenarios {
 }
 
 test "a curve that puts an entry on the wrong side is refused" with scenarios {
+  in_bar = fixtures.curve.map(point => "{point.temperature},{point.pressure.div(100, :half_up)}")
+  too_high = fixtures.curve.map(point => "{point.temperature},{point.pressure + 600}")
   (points, problem) = each(
-    ("0,35\n31,74", "4000.0 kPa and 10.00 °C liquid, but the table has 110.000"),    // in bar
-    ("-20,2000\n31,7400", "4000.0 kPa and 0.00 °C gas, but the table has 920.000"),  // too coarse
+    (in_bar, "4000.0 kPa and 10.00 °C liquid, but the table has 110.000"),
+    (too_high, "4000.0 kPa and 0.00 °C gas, but the table has 920.000"),
   )
-  expect_refused("curve", curve_header + points, "the curve makes {problem} kg/m³ there")
+  contents = curve_header + points.join("\n")
+  expect_refused("curve", contents, "the curve makes {problem} kg/m³ there")
 }
 
 test "wrong arguments and missing files exit with 2" with scenarios {

@@ -20,7 +20,7 @@ expect_text() {
 
 printf 'pressure_kpa,temperature_c,density_kg_m3\n' > table
 printf '5000,10,860\n5000,20,140\n6000,10,880\n6000,20,780\n' >> table
-printf 'temperature_c,pressure_kpa\n0,3500\n20,5700\n' > curve
+printf 'temperature_c,pressure_kpa\n10,4600\n15,5150\n20,5700\n' > curve
 printf 'time,pressure_kpa,temperature_c,volume_m3\n2027-01-01T00:00:00Z,5500,15,10\n' > readings
 
 expect_exit 0 "$PROGRAM" convert table curve - < readings
