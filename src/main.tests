@@ -1031,3 +1031,18 @@ test "only book refuses rows that are less than a second apart" with scenarios {
     }
   })
 }
+
+test "a curve with rows missing is refused, and doesn't turn liquid into gas" with scenarios {
+  gap = sample_curve.cut_text("\n11,").0 + "\n25," + (sample_curve.cut_text("\n25,").1 else "")
+  input = readings_header + "2026-06-01T00:00:00Z,5340,17,15"
+  problem = "the curve has no point between 10.00 and 25.00 °C, which are more than 5 °C apart"
+  with_sample_files(() => {
+    expect run_command("convert table curve -", input: input).stdout.ends_with(",uncertain,,,,\n")
+
+    write_file("curve", gap)
+    for command in ["convert", "compare", "book"] {
+      expect run_command("{command} table curve -", input: input)
+        == CommandResult { exit_code: 1, stderr: "density: curve: {problem}\n" }
+    }
+  })
+}
