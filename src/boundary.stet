@@ -36,7 +36,7 @@ pub CurveProblem is Shown {
 // since the cells beyond a curve that was cut short would look safe to blend.
 pub fn Boundary.new(unsorted: [CurvePoint], covering: Region) -> Boundary {
   claim if succeeds {
-    is_permutation(result.points, unsorted) and result.covers(covering)
+    is_permutation(result.points, unsorted) and result.covers(covering) and result.has_no_gap()
   }
 
   points = unsorted.sorted_by(point => point.temperature)
@@ -58,6 +58,11 @@ pub fn Boundary.new(unsorted: [CurvePoint], covering: Region) -> Boundary {
 pub spec fn Boundary.covers(self, region: Region) -> Bool {
   last = @points[@points.size - 1].temperature
   @points[0].temperature <= region.cold and (last >= region.hot or last >= 30.9)
+}
+
+// No two neighboring points are more than 5 °C apart.
+pub spec fn Boundary.has_no_gap(self) -> Bool {
+  every i in 1..@points.size { @points[i].temperature - @points[i - 1].temperature <= 5 }
 }
 
 fn Boundary.end(self) -> CurvePoint { @points[@points.size - 1] }

@@ -31,6 +31,7 @@ pub type Lookup {
 }
   claim agree(@grid, @boundary)
   claim @boundary.covers(@grid.region())
+  claim @boundary.has_no_gap()
 
 // No entry that the curve calls gas has a liquid's density, nor the reverse.
 pub spec fn agree(grid: Grid, curve: Boundary) -> Bool {
@@ -61,7 +62,7 @@ pub Misplaced is Shown {
 // The curve alone decides an entry's phase. One that's too coarse, or in the wrong units, would
 // pass a liquid's density off as a gas's, so it has to agree with the table.
 pub fn Lookup.new(take grid: Grid, take curve: Boundary, tolerance: Tolerance) -> Lookup {
-  proved require curve.covers(grid.region())
+  proved require curve.covers(grid.region()) and curve.has_no_gap()
 
   claim succeeds == agree(old grid, old curve)
   claim if succeeds {
