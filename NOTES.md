@@ -25,6 +25,7 @@
 18. The method changes no figure in the ledger but `estimated_t` and `booked_t`.
 19. No volume above the limit is ever converted, compared or booked.
 20. No two readings less than a second apart are both booked.
+21. An accepted curve has no step over 5 °C.
 
 ## Other rules
 - The tolerances are 25 kPa and 0.25 °C unless the site gives its own.

@@ -19,7 +19,15 @@ pub type Boundary { pub readonly points: List<CurvePoint> }
 // Carbon dioxide's critical temperature is 30.98 °C. This allows for a source that rounds it down.
 const least_critical_temperature: Temperature = 30.9
 
-pub type CurveProblem = too_short | falls(CurvePoint) | starts_late | ends_early
+// The real boundary bends, so a longer straight piece would put readings on the wrong side.
+const largest_step: Temperature = 5
+
+pub type CurveProblem =
+  | too_short
+  | falls(CurvePoint)
+  | starts_late
+  | ends_early
+  | gap(Temperature, Temperature)
 
 pub CurveProblem is Shown {
   fn text(self) -> Text {
@@ -28,6 +36,8 @@ pub CurveProblem is Shown {
       :falls(point) => "pressure and temperature don't both rise at {point.temperature} °C"
       :starts_late => "the curve starts above the table's lowest temperature"
       :ends_early => "the curve stops short of the critical point, at 30.98 °C"
+      :gap(colder, hotter) =>
+        "the curve has no point between {colder} and {hotter} °C, which are more than 5 °C apart"
     }
   }
 }
@@ -49,6 +59,11 @@ pub fn Boundary.new(unsorted: [CurvePoint], covering: Region) -> Boundary {
   if boundary.points[0].temperature > covering.cold { fail CurveProblem.starts_late }
   if boundary.end().temperature < min(covering.hot, least_critical_temperature) {
     fail CurveProblem.ends_early
+  }
+
+  for i in 1..boundary.points.size {
+    (colder, hotter) = (boundary.points[i - 1].temperature, boundary.points[i].temperature)
+    if hotter - colder > largest_step { fail CurveProblem.gap(colder, hotter) }
   }
 
   boundary

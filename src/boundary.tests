@@ -76,3 +76,19 @@ test "30.9 °C counts as the critical point, and anything less doesn't" {
     table_region,
   ) fails :ends_early
 }
+
+test "points may be 5 °C apart and no more, wherever they are, even beyond the table" {
+  at = each(1..points.size)
+  region = each(table_region, Region { ..table_region, cold: 12, hot: 13 })
+  hotter = points[at].temperature
+  expect Boundary(with_step(at, 5), region) succeeds
+  expect Boundary(with_step(at, 5.01).reversed(), region) fails CurveProblem.gap(from, to)
+    and (from, to) == (hotter - 5.01, hotter)
+}
+
+// Moves the points before this one, to leave that step up to it.
+fn with_step(at: Int, step: Temperature) -> List<CurvePoint> {
+  shift = step - (points[at].temperature - points[at - 1].temperature)
+  points[..at].map(point => CurvePoint { ..point, temperature: point.temperature - shift })
+    + points[at..]
+}
