@@ -1,11 +1,11 @@
 // Three pressures by two temperatures, unevenly spaced and out of order.
 const entries: List<Entry> = [
-  Entry { pressure: 4000, temperature: 10, density: 6 },
-  Entry { pressure: 1000, temperature: -5, density: 1 },
-  Entry { pressure: 1500, temperature: 10, density: 4 },
-  Entry { pressure: 1000, temperature: 10, density: 2 },
-  Entry { pressure: 4000, temperature: -5, density: 5 },
-  Entry { pressure: 1500, temperature: -5, density: 3 },
+  Entry { pressure: 4000, temperature: 10, density: 5 },
+  Entry { pressure: 1000, temperature: -5, density: 2 },
+  Entry { pressure: 1500, temperature: 10, density: 3 },
+  Entry { pressure: 1000, temperature: 10, density: 1 },
+  Entry { pressure: 4000, temperature: -5, density: 6 },
+  Entry { pressure: 1500, temperature: -5, density: 4 },
 ]
 
 test "a point finds the four entries around it" {
@@ -15,7 +15,7 @@ test "a point finds the four entries around it" {
     high: 1500,
     cold: -5,
     hot: 10,
-    densities: [1, 2, 3, 4],
+    densities: [2, 1, 4, 3],
   }
 }
 

@@ -129,7 +129,19 @@ fn World.new(edit rng: random.Rng, pressure_step: Int, temperature_step: Int) ->
     }
   }
 
+  // Sorting leaves each entry a density that its phase allows, since gas is at one end of every
+  // line and liquid at the other.
+  for p in pressures {
+    world.sort_densities(temperatures.reversed().map(t => (p, t)))
+  }
+
+  for t in temperatures { world.sort_densities(pressures.map(p => (p, t))) }
   world
+}
+
+fn World.sort_densities(edit self, line: [(Int, Int)]) {
+  sorted = line.map(point => @densities[point]).sorted()
+  for at, point in line { @densities[point] = sorted[at] }
 }
 
 fn World.lookup(self) -> Lookup {
@@ -243,7 +255,14 @@ test "one entry at the critical density gets a table refused, if it's liquid or 
   var rng = random.new(seed)
   var world = World(edit rng, 4, 4)
   (p, t) = world.densities.keys()[rng.below(world.densities.size)]
-  world.densities[(p, t)] = 467_600
+
+  // Other entries move only as far as they must, to keep the table in order.
+  for (row, column) in world.densities.keys() {
+    edit density = world.densities[(row, column)]
+    if row <= p and column >= t { density = min(density, 467_600) }
+    if row >= p and column <= t { density = max(density, 467_600) }
+  }
+
   if world.phase(p, t) is :liquid | :gas {
     expect world.lookup() fails Misplaced { density: 467.6, .. }
   } else {

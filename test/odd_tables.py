@@ -44,6 +44,15 @@ def density(rng, curve, p, t):
     return rng.randint(467_601 if is_liquid else 0, 2_000_000)
 
 
+def densities(rng, curve, pressures, temperatures):
+    """Sorting keeps them allowed, since gas is at one end of every line and liquid at the other."""
+    rows = [
+        sorted((density(rng, curve, p, t) for t in temperatures), reverse=True) for p in pressures
+    ]
+    columns = [sorted(column) for column in zip(*rows)]
+    return {(p, t): d for t, column in zip(temperatures, columns) for p, d in zip(pressures, column)}
+
+
 def write_files(rng):
     # The table lies across either 0 °C or the critical temperature.
     coldest = rng.choice([-8, 3085])
@@ -57,8 +66,8 @@ def write_files(rng):
         f"{decimal(t, 2)},{decimal(p, 1)}" for t, p in curve
     ])
     write(rng, "table.csv", "pressure_kpa,temperature_c,density_kg_m3", [
-        f"{decimal(p, 1)},{decimal(t, 2)},{decimal(density(rng, curve, p, t), 3)}"
-        for p in pressures for t in temperatures
+        f"{decimal(p, 1)},{decimal(t, 2)},{decimal(d, 3)}"
+        for (p, t), d in densities(rng, curve, pressures, temperatures).items()
     ])
 
     # With just one volume, and that 0, the cells tie for their rank.
