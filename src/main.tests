@@ -1046,3 +1046,31 @@ test "a curve with rows missing is refused, and doesn't turn liquid into gas" wi
     }
   })
 }
+
+test "a typo that puts the table out of order is refused" with scenarios {
+  (right, typo, problem) = each(
+    (
+      "6500,20,797.420",
+      "6500,20,977.420",
+      "847.549 kg/m³ at 6500.0 kPa and 15.00 °C, and 977.420 kg/m³ at 6500.0 kPa and 20.00 °C",
+    ),
+    (
+      "8000,45,241.255",
+      "8000,45,24.125",
+      "209.414 kg/m³ at 7500.0 kPa and 45.00 °C, and 24.125 kg/m³ at 8000.0 kPa and 45.00 °C",
+    ),
+    (
+      "10000,20,856.088",
+      "10000,20,889.740",
+      "889.739 kg/m³ at 10000.0 kPa and 15.00 °C, and 889.740 kg/m³ at 10000.0 kPa and 20.00 °C",
+    ),
+  )
+  stderr = "density: table: density can't fall with pressure or rise with temperature, "
+    + "but the table has {problem}\n"
+  with_sample_files(() => {
+    write_file("table", sample_table.replace(right, typo))
+    for command in ["convert", "compare", "book"] {
+      expect run_command("{command} table curve readings") == CommandResult { exit_code: 1, stderr }
+    }
+  })
+}
