@@ -20,6 +20,14 @@ pub type Grid {
     every i in 1..pressures.size { pressures[i - 1] < pressures[i] },
     every i in 1..temperatures.size { temperatures[i - 1] < temperatures[i] },
     rows.size == pressures.size and every row in rows { row.size == temperatures.size }
+  // Density never falls with pressure, or rises with temperature.
+  claim every row in 1..@pressures.size {
+    every column in 0..@temperatures.size { @rows[row - 1][column] <= @rows[row][column] }
+  }
+
+  claim every row in 0..@pressures.size {
+    every column in 1..@temperatures.size { @rows[row][column - 1] >= @rows[row][column] }
+  }
 
 pub type GridProblem = too_small | repeated(Point) | missing(Point)
 
