@@ -26,6 +26,7 @@
 19. No volume above the limit is ever converted, compared or booked.
 20. No two readings less than a second apart are both booked.
 21. An accepted curve has no step over 5 °C.
+22. In an accepted table, density never falls with pressure or rises with temperature.
 
 ## Other rules
 - The tolerances are 25 kPa and 0.25 °C unless the site gives its own.

@@ -20,16 +20,19 @@ pub type Grid {
     every i in 1..pressures.size { pressures[i - 1] < pressures[i] },
     every i in 1..temperatures.size { temperatures[i - 1] < temperatures[i] },
     rows.size == pressures.size and every row in rows { row.size == temperatures.size }
-  // Density never falls with pressure, or rises with temperature.
-  claim every row in 1..@pressures.size {
-    every column in 0..@temperatures.size { @rows[row - 1][column] <= @rows[row][column] }
-  }
+  claim is_in_order(@rows, @temperatures.size)
 
-  claim every row in 0..@pressures.size {
-    every column in 1..@temperatures.size { @rows[row][column - 1] >= @rows[row][column] }
+// Density never falls with pressure, or rises with temperature.
+pub spec fn is_in_order(rows: [List<Density>], columns: Int) -> Bool {
+  every row in 0..rows.size {
+    every column in 0..columns {
+      (row == 0 or rows[row - 1][column] <= rows[row][column])
+        and (column == 0 or rows[row][column - 1] >= rows[row][column])
+    }
   }
+}
 
-pub type GridProblem = too_small | repeated(Point) | missing(Point)
+pub type GridProblem = too_small | repeated(Point) | missing(Point) | out_of_order(Entry, Entry)
 
 pub GridProblem is Shown {
   fn text(self) -> Text {
@@ -37,6 +40,8 @@ pub GridProblem is Shown {
       :too_small => "the table needs at least two pressures and two temperatures"
       :repeated(point) => "the table has two entries for {point}"
       :missing(point) => "the table has no entry for {point}"
+      :out_of_order(a, b) => "density can't fall with pressure or rise with temperature, "
+        + "but the table has {a.density} kg/m³ at {a.point()}, and {b.density} kg/m³ at {b.point()}"
     }
   }
 }
@@ -91,7 +96,39 @@ pub fn Grid.new(entries: [Entry]) -> Grid {
     }
   }
 
+  check_order(pressures, temperatures, rows)
   Grid { pressures, temperatures, rows }
+}
+
+// No fluid gets lighter as it's compressed or denser as it's warmed, so such an entry is a typo.
+fn check_order(
+  pressures: [TablePressure],
+  temperatures: [TableTemperature],
+  rows: [List<Density>],
+) {
+  require rows.size == pressures.size and every row in rows { row.size == temperatures.size }
+
+  claim succeeds == is_in_order(rows, temperatures.size)
+
+  for row, pressure in pressures {
+    for column, temperature in temperatures {
+      entry = Entry { pressure, temperature, density: rows[row][column] }
+      if row > 0 and rows[row - 1][column] > entry.density {
+        lower = Entry { pressure: pressures[row - 1], temperature, density: rows[row - 1][column] }
+        fail GridProblem.out_of_order(lower, entry)
+      }
+
+      if column > 0 and rows[row][column - 1] < entry.density {
+        colder = Entry {
+          pressure,
+          temperature: temperatures[column - 1],
+          density: rows[row][column - 1],
+        }
+
+        fail GridProblem.out_of_order(colder, entry)
+      }
+    }
+  }
 }
 
 pub spec fn gives(entries: [Entry], point: Point, density: Density) -> Bool {

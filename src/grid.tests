@@ -1,3 +1,5 @@
+import ./units { Pressure, Temperature, Thousandths }
+
 // Three pressures by two temperatures, unevenly spaced and out of order.
 const entries: List<Entry> = [
   Entry { pressure: 4000, temperature: 10, density: 5 },
@@ -36,4 +38,29 @@ test "a table has to be a whole grid" {
   expect Grid([entries[1], entries[3]]) fails :too_small
   expect Grid(entries[1..]) fails GridProblem.missing(Point { pressure: 4000, temperature: 10 })
   expect Grid(entries + [entries[0]]) fails GridProblem.repeated(_)
+}
+
+// `a` is at least as compressed and as cold as `b`, and yet it's lighter.
+fn is_too_light(a: Entry, b: Entry) -> Bool {
+  a.pressure >= b.pressure and a.temperature <= b.temperature and a.density < b.density
+}
+
+test "a table is refused just when it's out of order, and two neighbors that show it are named" {
+  // This is every table of three by two, or two by three, with three densities.
+  (width, code) = (each(2, 3), each(0..729))
+  table_entries = List.filled_by(6, at => Entry {
+    pressure: Pressure.units(at / width),
+    temperature: Temperature.units(at % width),
+    density: Thousandths.units(code / 3.pow(at) % 3),
+  })
+
+  if table_entries.any(a => table_entries.any(b => is_too_light(a, b))) {
+    expect Grid(table_entries) fails GridProblem.out_of_order(a, b)
+      and table_entries.has(a)
+      and table_entries.has(b)
+      and (is_too_light(a, b) or is_too_light(b, a))
+      and (a.pressure - b.pressure).units.abs() + (a.temperature - b.temperature).units.abs() == 1
+  } else {
+    expect Grid(table_entries) succeeds
+  }
 }

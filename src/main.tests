@@ -1074,3 +1074,17 @@ test "a typo that puts the table out of order is refused" with scenarios {
     }
   })
 }
+
+test "a table may have equal densities, but can't be out of order by 0.001 kg/m³" with scenarios {
+  with_tool(() => {
+    write_fine_table()
+    fine = read_file("table") else panic("it was just written")
+    write_file("table", fine.replace("783.7", "796.7").replace("140.8", "143.0"))
+    expect run_command("compare table curve readings").exit_code == 0
+
+    write_file("table", fine.replace("783.7", "796.701"))
+    result = run_command("compare table curve readings")
+    expect result.exit_code == 1 and result.stdout == ""
+    expect result.stderr.starts_with("density: table: density can't fall")
+  })
+}
