@@ -1088,3 +1088,28 @@ test "a table may have equal densities, but can't be out of order by 0.001 kg/mÂ
     expect result.stderr.starts_with("density: table: density can't fall")
   })
 }
+
+test "a line never crosses 467.6 kg/mÂ³, but joins sources on one side of it" with scenarios {
+  input = readings_header + """
+    2026-06-01T00:00:00Z,8000,20,15
+    2026-06-01T00:10:00Z,5729,20,15
+    2026-06-01T00:20:00Z,7500,44,15
+    2026-06-01T00:30:00Z,5729,20,15
+    2026-06-01T00:40:00Z,6000,28,15
+    2026-06-01T00:50:00Z,6892,28,15
+    2026-06-01T01:00:00Z,9500,36,15
+    2026-06-01T01:10:00Z,5729,20,15
+    2026-06-01T01:20:00Z,8000,20,15
+    """
+  stdout = estimates_header + """
+    2026-06-01,2026-06-01T00:10:00Z,15.000,2026-06-01T00:20:00Z,213.894,3208.410
+    2026-06-01,2026-06-01T00:30:00Z,15.000,2026-06-01T00:20:00Z/2026-06-01T00:40:00Z,196.588,2948.820
+    2026-06-01,2026-06-01T00:50:00Z,15.000,2026-06-01T00:40:00Z,179.282,2689.230
+    2026-06-01,2026-06-01T01:10:00Z,15.000,2026-06-01T01:00:00Z/2026-06-01T01:20:00Z,748.118,11221.770
+
+    """
+  with_sample_files(() => {
+    expect run_command("book table curve - --method line --estimates", input: input)
+      == CommandResult { stdout }
+  })
+}
