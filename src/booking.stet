@@ -17,6 +17,13 @@ pub data Source { reading: Reading, density: Density }
 // The time of each source whose density an estimate used, earlier first.
 pub type SourceTimes = one(Timestamp) | both(Timestamp, Timestamp)
 
+spec fn SourceTimes.has(self, time: Timestamp) -> Bool {
+  match self {
+    :one(only) => time == only
+    :both(earlier, later) => time == earlier or time == later
+  }
+}
+
 pub type Status = measured(Density, Caution?) | estimated(Density, SourceTimes) | unbooked
 
 pub data Booking { reading: Reading, status: Status }
@@ -77,6 +84,15 @@ pub fn book(lookup: Lookup, series: Series, reach: Reach, method: Method) -> Lis
               or are_neighbors(all_sources, gas, booking.reading, liquid)) {
           density == gas.density
         }
+      }
+    }
+  }
+
+  // An estimate is on the same side of 467.6 kg/m³ as every source that it lists.
+  claim every booking in result {
+    every source in all_sources {
+      if booking.status is :estimated(density, times) and times.has(source.reading.time) {
+        are_on_one_side(density, source.density)
       }
     }
   }
@@ -146,6 +162,10 @@ spec fn follows_the_method(
 spec fn draw_on_liquid_and_gas(lookup: Lookup, a: Source, b: Source) -> Bool {
   (lookup.draws_on(a.reading.point(), :liquid) or lookup.draws_on(b.reading.point(), :liquid))
     and (lookup.draws_on(a.reading.point(), :gas) or lookup.draws_on(b.reading.point(), :gas))
+}
+
+spec fn are_on_one_side(a: Density, b: Density) -> Bool {
+  (a < 467.6 and b < 467.6) or (a > 467.6 and b > 467.6)
 }
 
 // The density is within half a unit of the line, and above it if that's a tie.
