@@ -1,8 +1,7 @@
 # Notes
 
 ## Open questions
-- **Should `--method line` run between a liquid source and a gas one?** The ticket makes no exception, but rule 1 forbids it, and the ticket doesn't lift that rule. So if one source's density draws on a liquid entry and the other's on a gas entry, the estimate takes the lighter one's, and lists only that source. Leaving the reading unbooked would break rule 18. A site whose plan draws the line there too still has to rework those estimates.
-- **Should a line stop at supercritical sources too?** Rule 1 names only liquid and gas entries. So a source that draws on supercritical entries alone is joined to any other, even if one is dense and the other light.
+None.
 
 ## Rules that must always hold
 1. No density is ever interpolated between liquid and gas entries. That goes for estimates too.
@@ -27,6 +26,7 @@
 20. No two readings less than a second apart are both booked.
 21. An accepted curve has no step over 5 °C.
 22. In an accepted table, density never falls with pressure or rises with temperature.
+23. An estimate is always on the same side of 467.6 kg/m³ as every source that it lists.
 
 ## Other rules
 - The tolerances are 25 kPa and 0.25 °C unless the site gives its own.

@@ -1,6 +1,7 @@
 // Decides what's booked for each reading, and estimates the uncertain ones from their neighbors.
 import time { Timestamp }
-import ./lookup { Caution, Lookup }
+import ./boundary { critical_density }
+import ./lookup { Caution, Lookup, suits }
 import ./reading { Reading }
 import ./series { Series, are_a_second_apart }
 import ./units { Density, Milligrams, Thousandths, mass }
@@ -41,8 +42,7 @@ pub fn book(lookup: Lookup, series: Series, reach: Reach, method: Method) -> Lis
   claim every booking in result {
     match lookup.convert(booking.reading.point()) {
       :converted(_, density, caution) => booking.status == :measured(density, caution)
-      :uncertain(_) =>
-        follows_its_neighbors(lookup, find_sources(lookup, series), booking, reach, method)
+      :uncertain(_) => follows_its_neighbors(find_sources(lookup, series), booking, reach, method)
       :outside => booking.status is :unbooked
     }
   }
@@ -88,35 +88,44 @@ pub fn book(lookup: Lookup, series: Series, reach: Reach, method: Method) -> Lis
     }
   }
 
-  // An estimate is on the same side of 467.6 kg/m³ as every source that it lists.
+  // Nor does a line join liquid and gas entries by way of a supercritical source.
   claim every booking in result {
-    every source in all_sources {
-      if booking.status is :estimated(density, times) and times.has(source.reading.time) {
-        are_on_one_side(density, source.density)
+    every before in all_sources {
+      every after in all_sources {
+        if booking.status is :estimated(_, :both(_, _))
+            and are_neighbors(all_sources, before, booking.reading, after) {
+          not draw_on_liquid_and_gas(lookup, before, after)
+        }
       }
     }
   }
 
-  sources = find_sources(lookup, series)
-  prove every source in sources {
-    point = source.reading.point()
-    (if lookup.boundary.phase(point) is :liquid {
-      lookup.draws_on(point, :liquid) and source.density > 467.6
-    })
-      and if lookup.boundary.phase(point) is :gas {
-        lookup.draws_on(point, :gas) and source.density < 467.6
-      }
-  }
+  // An estimate is on the same side of 467.6 kg/m³ as every source that it lists.
+  claim every booking in result { keeps_to_one_side(all_sources, booking.status) }
 
-  series.readings.map(reading => {
+  sources = find_sources(lookup, series)
+  bookings = series.readings.map(reading => {
     Booking { reading, status: status_of(lookup, sources, reading, reach, method) }
   })
+
+  prove every booking in bookings {
+    every before in sources {
+      every after in sources {
+        if booking.status is :estimated(density, times)
+            and are_neighbors(sources, before, booking.reading, after)
+            and min(before.density, after.density) < 467.6 < max(before.density, after.density) {
+          times is :one(_) and density == min(before.density, after.density)
+        }
+      }
+    }
+  }
+
+  bookings
 }
 
 // An uncertain reading is estimated from its neighbors, if it has both and they're within reach.
 // Otherwise it's unbooked.
 pub spec fn follows_its_neighbors(
-  lookup: Lookup,
   sources: [Source],
   booking: Booking,
   reach: Int,
@@ -131,7 +140,7 @@ pub spec fn follows_its_neighbors(
         if are_neighbors(sources, before, reading, after) {
           if is_within(reach, before.reading, reading)
               and is_within(reach, reading, after.reading) {
-            follows_the_method(lookup, before, booking, after, method)
+            follows_the_method(before, booking, after, method)
           } else {
             booking.status is :unbooked
           }
@@ -140,16 +149,16 @@ pub spec fn follows_its_neighbors(
     }
 }
 
-// A line uses both sources, unless it would join liquid and gas entries. Any other estimate uses
-// the lighter source, or the earlier if they tie.
+// A line uses both sources, unless just one of them is denser than 467.6 kg/m³. Any other estimate
+// uses the lighter source, or the earlier if they tie.
 spec fn follows_the_method(
-  lookup: Lookup,
   before: Source,
   booking: Booking,
   after: Source,
   method: Method,
 ) -> Bool {
-  if method is :line and not draw_on_liquid_and_gas(lookup, before, after) {
+  if method is :line
+      and not (min(before.density, after.density) <= 467.6 < max(before.density, after.density)) {
     booking.status is :estimated(density, times)
       and times == :both(before.reading.time, after.reading.time)
       and is_nearest_to_line(density, before, booking.reading, after)
@@ -164,8 +173,12 @@ spec fn draw_on_liquid_and_gas(lookup: Lookup, a: Source, b: Source) -> Bool {
     and (lookup.draws_on(a.reading.point(), :gas) or lookup.draws_on(b.reading.point(), :gas))
 }
 
-spec fn are_on_one_side(a: Density, b: Density) -> Bool {
-  (a < 467.6 and b < 467.6) or (a > 467.6 and b > 467.6)
+spec fn keeps_to_one_side(sources: [Source], status: Status) -> Bool {
+  every source in sources {
+    if status is :estimated(density, times) and times.has(source.reading.time) {
+      (density < 467.6 and source.density < 467.6) or (density > 467.6 and source.density > 467.6)
+    }
+  }
 }
 
 // The density is within half a unit of the line, and above it if that's a tie.
@@ -223,6 +236,18 @@ fn find_sources(lookup: Lookup, series: Series) -> List<Source> {
 
   claim are_in_order(result)
 
+  // Each is on one side of 467.6 kg/m³, which is that of its phase and of the entries it draws on.
+  claim every source in result { source.density != 467.6 }
+  claim every source in result {
+    suits(source.density, lookup.boundary.phase(source.reading.point()))
+  }
+
+  claim every source in result {
+    point = source.reading.point()
+    (if lookup.draws_on(point, :liquid) { source.density > 467.6 })
+      and if lookup.draws_on(point, :gas) { source.density < 467.6 }
+  }
+
   var sources = List<Source>()
   for at, reading in series.readings {
     invariant every source in sources { series.readings[..at].has(source.reading) }
@@ -245,29 +270,27 @@ fn status_of(
     :converted(_, density, caution) => result == :measured(density, caution)
     :uncertain(_) => if are_in_order(sources)
         and every source in sources { source.reading.nanoseconds() != reading.nanoseconds() } {
-      follows_its_neighbors(lookup, sources, Booking { reading, status: result }, reach, method)
+      follows_its_neighbors(sources, Booking { reading, status: result }, reach, method)
     }
     :outside => result is :unbooked
   }
 
   match lookup.convert(reading.point()) {
     :converted(_, density, caution) => :measured(density, caution)
-    :uncertain(_) => estimate(lookup, sources, reading, reach, method)
+    :uncertain(_) => estimate(sources, reading, reach, method)
     :outside => :unbooked
   }
 }
 
 // A binary search keeps a long run of uncertain readings cheap.
-fn estimate(
-  lookup: Lookup,
-  sources: [Source],
-  reading: Reading,
-  reach: Reach,
-  method: Method,
-) -> Status {
+fn estimate(sources: [Source], reading: Reading, reach: Reach, method: Method) -> Status {
   claim if are_in_order(sources)
       and every source in sources { source.reading.nanoseconds() != reading.nanoseconds() } {
-    follows_its_neighbors(lookup, sources, Booking { reading, status: result }, reach, method)
+    follows_its_neighbors(sources, Booking { reading, status: result }, reach, method)
+  }
+
+  claim if are_in_order(sources) and every source in sources { source.density != 467.6 } {
+    keeps_to_one_side(sources, result)
   }
 
   now = reading.nanoseconds()
@@ -277,7 +300,7 @@ fn estimate(
   farthest = max(now - before.reading.nanoseconds(), after.reading.nanoseconds() - now)
   if farthest > reach * 60_000_000_000 { return :unbooked }
 
-  if method is :line and not would_mix_phases(lookup, before, after) {
+  if method is :line and not are_on_opposite_sides(before, after) {
     times = SourceTimes.both(before.reading.time, after.reading.time)
     return :estimated(density_on_line(before, now, after), times)
   }
@@ -286,11 +309,9 @@ fn estimate(
   :estimated(lighter.density, :one(lighter.reading.time))
 }
 
-// No density is ever interpolated between liquid and gas entries, not even by way of two sources.
-fn would_mix_phases(lookup: Lookup, before: Source, after: Source) -> Bool {
-  points = [before.reading.point(), after.reading.point()]
-  points.any(point => lookup.draws_on(point, :liquid))
-    and points.any(point => lookup.draws_on(point, :gas))
+// A line from one side of the critical density to the other has densities that neither phase has.
+fn are_on_opposite_sides(before: Source, after: Source) -> Bool {
+  (before.density > critical_density) != (after.density > critical_density)
 }
 
 // Rounding the whole density, and not its rise, sends halves up even where the line falls.

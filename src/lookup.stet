@@ -108,6 +108,14 @@ pub fn Lookup.convert(self, point: Point) -> Outcome {
   // There's no exception for a reading that has no caution.
   claim if result is :converted(_, density, none) { suits(density, @boundary.phase(point)) }
 
+  // Such a density is never exactly 467.6 kg/m³, and it suits the phase of each entry that it uses.
+  claim if result is :converted(_, density, none) { density != 467.6 }
+  claim if result is :converted(cell, density, none) and @sources(cell, point) is some(chosen) {
+    every i in 0..4 {
+      if chosen[i] { suits(density, @corner_phase(cell, i)) }
+    }
+  }
+
   // Cells that the boundary doesn't touch give exactly the old result.
   claim if @grid.cell_at(point) is some(cell) and not @is_touched(cell) {
     result is :converted(_, density, _) and density.units == blend.old_result(cell, point)
@@ -125,6 +133,7 @@ pub fn Lookup.convert(self, point: Point) -> Outcome {
 
 // Whether an entry of this phase has any weight in a reading's density. The reading's own phase
 // doesn't settle that, since a supercritical one's cell may have liquid entries or gas ones.
+// It's here for claims to use.
 pub fn Lookup.draws_on(self, point: Point, phase: Phase) -> Bool {
   claim never panics
   claim result
@@ -140,6 +149,8 @@ pub fn Lookup.draws_on(self, point: Point, phase: Phase) -> Bool {
       and @boundary.phase(point) == phase {
     result
   }
+
+  claim if result and @convert(point) is :converted(_, density, none) { suits(density, phase) }
 
   cell = @grid.cell_at(point) else return false
   chosen = @sources(cell, point) else return false

@@ -903,8 +903,7 @@ test "a line runs past a vent and a cautioned reading" with scenarios {
   )
 }
 
-test "it's the entries behind a supercritical source that decide whether a line may use it"
-    with scenarios {
+test "it's a supercritical source's density that decides whether a line may use it" with scenarios {
   // The first two sources draw on liquid entries, the next two on gas ones and the last on neither.
   (liquid, dense, gas, light, neither) = ("8000,30", "8000,32.5", "7000,40", "7450,40", "8000,40")
   (start, end) = ("2026-06-01T00:00:00Z", "2026-06-01T00:20:00Z")
@@ -913,7 +912,7 @@ test "it's the entries behind a supercritical source that decide whether a line 
     (light, each(liquid, dense), "{start},236.000,236.000"),
     (liquid, dense, "{start}/{end},675.000,675.000"),
     (gas, light, "{start}/{end},218.000,218.000"),
-    (liquid, neither, "{start}/{end},490.000,490.000"),
+    (liquid, neither, "{end},280.000,280.000"),
     (neither, gas, "{start}/{end},240.000,240.000"),
   )
   input = "{readings_header}{start},{before},1\n2026-06-01T00:10:00Z,7213.6,30,1\n{end},{after},1"

@@ -6,7 +6,7 @@ from fractions import Fraction
 from itertools import combinations
 from math import floor
 
-from model import half_up, interval as grid_interval, read, thousandths
+from model import half_up, read, thousandths
 
 SECOND = 10**9
 MINUTE = 60 * SECOND
@@ -14,7 +14,7 @@ EPOCH = datetime(1970, 1, 1)
 COUNTS = ["measured", "estimated", "unbooked", "repeats", "cautioned", "missing"]
 AMOUNTS = ["measured_t", "estimated_t", "booked_t", "unbooked_m3"]
 
-Reading = namedtuple("Reading", "time point liters status density is_cautioned repeats")
+Reading = namedtuple("Reading", "time liters status density is_cautioned repeats")
 
 
 def clock_minutes(text):
@@ -46,7 +46,7 @@ def read_readings(model, path):
         _, per_liter = model.book(p, t, 1)
         status = next(name for name in ("converted", "uncertain", "outside") if name in per_liter)
         density, is_cautioned = per_liter.get("new"), "cautioned" in per_liter
-        readings.append(Reading(time, (p, t), liters, status, density, is_cautioned, count - 1))
+        readings.append(Reading(time, liters, status, density, is_cautioned, count - 1))
     return readings
 
 
@@ -67,20 +67,10 @@ def nearest_source(readings, at, step, reach):
     return None
 
 
-def phases_drawn_on(model, p, t):
-    """Returns the phases of the entries that have any weight in a converted reading's density."""
-    row, column = grid_interval(model.pressures, p), grid_interval(model.temperatures, t)
-    if model.is_touched(row + column):
-        return {model.phase(p, t)}
-
-    pressures, temperatures = [p] if p in row else row, [t] if t in column else column
-    return {model.phase(cp, ct) for cp in pressures for ct in temperatures}
-
-
-def estimate(model, method, before, time, after):
+def estimate(method, before, time, after):
     """Returns the density, and the sources that it used."""
-    phases = phases_drawn_on(model, *before.point) | phases_drawn_on(model, *after.point)
-    if method == "lighter" or {"liquid", "gas"} <= phases:
+    lighter, denser = sorted([before.density, after.density])
+    if method == "lighter" or lighter < 467_600 < denser:
         source = min(before, after, key=lambda source: (source.density, source.time))
         return source.density, [source]
 
@@ -108,7 +98,7 @@ def book(model, path, day_start="00:00Z", interval=10, reach=60, method="lighter
 
         before, after = (nearest_source(readings, at, step, reach) for step in (-1, 1))
         if reading.status == "uncertain" and before and after:
-            density, used = estimate(model, method, before, reading.time, after)
+            density, used = estimate(method, before, reading.time, after)
             mass = reading.liters * density
             day["estimated"] += 1
             day["estimated_t"] += mass

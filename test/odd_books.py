@@ -21,7 +21,7 @@ FILES = [SAMPLE / "table.csv", SAMPLE / "boundary.csv", "readings.csv"]
 MODEL = Model(*FILES[:2])
 
 # Two liquids and a gas, two uncertain readings, one with each caution, and a vent. Then
-# three supercritical readings, which draw on liquid entries, on gas ones and on neither.
+# three supercritical readings, one dense and two light.
 POINTS = [
     "7000,10", "6500,15", "3000,20", "5730,20", "5090,15", "4491.5,10.31", "7700,33", "1500,20",
     "8800,32", "7450,37", "7700,38",
