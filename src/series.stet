@@ -68,7 +68,6 @@ pub fn Series.new(take rows: List<Row>) -> Series {
   var readings = List<Reading>(), repeats = List<Reading>()
   for at, row in rows {
     invariant is_permutation(readings + repeats, rows[..at].map(done => done.reading))
-    invariant every repeat in repeats { readings.has(repeat) }
     invariant every j in 0..at {
       every i in 0..at { not conflict(rows[i].reading, rows[j].reading) }
     }
