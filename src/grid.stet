@@ -100,7 +100,7 @@ pub fn Grid.new(entries: [Entry]) -> Grid {
   Grid { pressures, temperatures, rows }
 }
 
-// No fluid gets lighter as it's compressed or denser as it's warmed, so such an entry is a typo.
+// Carbon dioxide never gets lighter as it's compressed or denser as it's warmed, so that's a typo.
 fn check_order(
   pressures: [TablePressure],
   temperatures: [TableTemperature],
