@@ -1,4 +1,4 @@
-// These tests run the real main on a simulated machine, with the table and curve in fixtures.tests.
+// These tests run the real main on a simulated machine.
 import server/scenarios { CommandResult, read_file, run_command, write_file }
 import ./fixtures
 
@@ -6,7 +6,7 @@ const table_header = "pressure_kpa,temperature_c,density_kg_m3\n"
 const curve_header = "temperature_c,pressure_kpa\n"
 const readings_header = "time,pressure_kpa,temperature_c,volume_m3\n"
 
-const readings = """
+const usual_readings = """
   2027-01-02T00:00:00Z,4500,15,30
   2027-01-01T08:00:00Z,5500,5,10
   2027-01-02T00:30:00+01:00,5500,15,10
@@ -14,19 +14,53 @@ const readings = """
   2027-01-02T11:00:00Z,-9999,15,7.5
   """
 
-fn with_tool(scene: fn()) {
-  entries = fixtures.entries.map(entry => "{entry.pressure},{entry.temperature},{entry.density}")
-  curve = fixtures.curve.map(point => "{point.temperature},{point.pressure}")
+// Runs the scene on a machine that has the files `table`, `curve` and `readings`.
+fn with_files(densities: Str, curve: Str, scene: fn()) {
   scenarios.run(main, autostart: false, () => {
-    write_file("table", table_header + entries.join("\n"))
-    write_file("curve", curve_header + curve.join("\n"))
-    write_file("readings", readings_header + readings)
+    write_file("table", densities)
+    write_file("curve", curve)
+    write_readings(usual_readings)
     scene()
   })
 }
 
+fn write_readings(rows: Str) { write_file("readings", readings_header + rows) }
+
+// The table and the curve in fixtures.tests.
+fn with_small_table(scene: fn()) {
+  entries = fixtures.entries.map(entry => "{entry.pressure},{entry.temperature},{entry.density}")
+  curve = fixtures.curve.map(point => "{point.temperature},{point.pressure}")
+  with_files(table_header + entries.join("\n"), curve_header + curve.join("\n"), scene)
+}
+
+// Liquid in the two upper rows and gas in the two lower, with the curve in the cell between them.
+const fine_table = table_header + """
+  5000,19,143.0
+  5000,20,140.8
+  5500,19,177.6
+  5500,20,173.0
+  5740,19,789.4
+  5740,20,775.2
+  6000,19,796.7
+  6000,20,783.7
+  """
+
+fn with_fine_table(scene: fn()) {
+  with_files(fine_table, curve_header + "18,5465.2\n19,5596\n20,5729.2\n21,5864.9\n", scene)
+}
+
+// A table of these entries, with a curve that ends at the critical point.
+fn with_critical_table(entries: Str, scene: fn()) {
+  with_files(table_header + entries, curve_header + "29,7050.8\n30,7213.6\n30.98,7377.3\n", scene)
+}
+
+const sample_table: Str = embed "../sample/table.csv"
+const sample_curve: Str = embed "../sample/boundary.csv"
+
+fn with_sample_table(scene: fn()) { with_files(sample_table, sample_curve, scene) }
+
 test "convert lists every reading, in order" with scenarios {
-  with_tool(() => {
+  with_small_table(() => {
     expect run_command("convert table curve readings") == CommandResult {
       stdout: """
         time,pressure_kpa,temperature_c,volume_m3,status,phase,density_kg_m3,mass_kg,caution
@@ -43,7 +77,7 @@ test "convert lists every reading, in order" with scenarios {
 
 test "compare reports each day's tonnage, what it left out, and the cells responsible"
     with scenarios {
-  with_tool(() => {
+  with_small_table(() => {
     expect run_command("compare table curve readings") == CommandResult {
       stdout: """
         Tonnes injected, over the converted readings
@@ -83,14 +117,14 @@ test "compare reports each day's tonnage, what it left out, and the cells respon
 
 test "there's no map without a reading in a touched cell" with scenarios {
   input = readings_header + each("", "2027-01-01T08:00:00Z,5500,5,10")
-  with_tool(() => {
+  with_small_table(() => {
     result = run_command("compare table curve -", input: input)
     expect result.stdout.ends_with("\n\nNo cell makes a difference.\n")
   })
 }
 
 test "each tolerance widens what's uncertain" with scenarios {
-  with_tool(() => {
+  with_small_table(() => {
     input = readings_header + "2027-01-01T00:00:00Z,5300,15,1"
     expect run_command("convert table curve -", input: input).stdout.contains(",converted,")
     for option in ["--pressure-tolerance 125", "--temperature-tolerance 1.2"] {
@@ -104,16 +138,14 @@ test "each tolerance widens what's uncertain" with scenarios {
 test "a reading is uncertain if the boundary is near it just past an end of the curve"
     with scenarios {
   input = readings_header + "2027-01-01T00:00:00Z,{each("2620,-10", "3080,-5")},1"
-  with_tool(() => {
-    entries = "2500,-10,65.6\n2500,-5,62.7\n3500,-10,987.6\n3500,-5,958.9"
-    write_file("table", table_header + entries)
-    write_file("curve", curve_header + "-10,2648.6\n-5,3045.8")
+  entries = "2500,-10,65.6\n2500,-5,62.7\n3500,-10,987.6\n3500,-5,958.9"
+  with_files(table_header + entries, curve_header + "-10,2648.6\n-5,3045.8", () => {
     expect run_command("convert table curve -", input: input).stdout.ends_with(",uncertain,,,,\n")
   })
 }
 
 test "columns are found by name, in a spreadsheet's export" with scenarios {
-  with_tool(() => {
+  with_small_table(() => {
     input = "\u{feff}volume_m3,note, time,temperature_c,pressure_kpa\r\n\r\n"
       + "2,\"a, b\", 2027-01-01T00:00:00Z,5,5500\r\n"
     expect run_command("convert table curve -", input: input).stdout.ends_with(",1805.000,\n")
@@ -121,7 +153,7 @@ test "columns are found by name, in a spreadsheet's export" with scenarios {
 }
 
 test "extra columns may share a name, as in a logger's export" with scenarios {
-  with_tool(() => {
+  with_small_table(() => {
     input = "time,pressure_kpa,quality,temperature_c,quality,volume_m3,quality\n"
       + "2027-01-01T00:00:00Z,5500,good,5,good,2,good\n"
     result = run_command("convert table curve -", input: input)
@@ -142,7 +174,7 @@ type Extras = List<Extra> where it.size <= 5
 
 // Adds a column of 7s to a file, which would pass for a figure if it were read.
 fn add_column(file: Str, heading: Str, place: Int) {
-  contents = read_file(file) else panic("with_tool wrote it")
+  contents = read_file(file) else panic("with_files wrote it")
   var widened = ""
   for index, line in contents.lines() {
     var cells = line.split(',').list()
@@ -154,7 +186,7 @@ fn add_column(file: Str, heading: Str, place: Int) {
 }
 
 test "extra columns change nothing, in any of the files" (extras: Extras) with scenarios {
-  with_tool(() => {
+  with_small_table(() => {
     plain = run_command("convert table curve readings")
     for file in ["table", "curve", "readings"] {
       for extra in extras { add_column(file, extra.heading.text, extra.place) }
@@ -168,7 +200,7 @@ test "a column that's needed can't be given twice" with scenarios {
   file = each("table", "curve", "readings")
   heading = each("pressure_kpa", " pressure_kpa")
   place = each(0..3)
-  with_tool(() => {
+  with_small_table(() => {
     add_column(file, heading, place)
     result = run_command("convert table curve readings")
     expect result.exit_code == 1 and result.stdout.lines().size <= 1
@@ -177,7 +209,7 @@ test "a column that's needed can't be given twice" with scenarios {
 }
 
 test "made-up readings repeat with their seed, and are of every kind" with scenarios {
-  with_tool(() => {
+  with_small_table(() => {
     input = run_command("sample --days 3").stdout
     expect input.lines().size == 1 + 3 * 144
     expect run_command("sample --days 3 --seed 1").stdout == input
@@ -189,7 +221,7 @@ test "made-up readings repeat with their seed, and are of every kind" with scena
 }
 
 fn expect_refused(file: Str, contents: Str, problem: Str) {
-  with_tool(() => {
+  with_small_table(() => {
     write_file(file, contents)
     result = run_command("convert table curve readings")
     expect (result.exit_code, result.stderr) == (1, "density: {file}: {problem}\n")
@@ -222,7 +254,7 @@ test "a bad reading stops the run, and its line is named" with scenarios {
 }
 
 test "a bad row after good ones leaves no report, and only the rows before it" with scenarios {
-  with_tool(() => {
+  with_small_table(() => {
     good = "2027-01-01T08:00:00Z,5500,5,10\n"
     input = readings_header + good + "2027-01-01T09:00:00Z,5500,5,-1\n" + good
     stderr = "density: standard input: volume_m3: must be at least 0, on line 3\n"
@@ -237,24 +269,6 @@ test "a bad row after good ones leaves no report, and only the rows before it" w
   })
 }
 
-// Liquid in the two upper rows and gas in the two lower, with the curve in the cell between them.
-fn write_fine_table() {
-  write_file(
-    "table",
-    table_header + """
-      5000,19,143.0
-      5000,20,140.8
-      5500,19,177.6
-      5500,20,173.0
-      5740,19,789.4
-      5740,20,775.2
-      6000,19,796.7
-      6000,20,783.7
-      """,
-  )
-  write_file("curve", curve_header + "18,5465.2\n19,5596\n20,5729.2\n21,5864.9\n")
-}
-
 // Converts the readings that these rows begin with, and expects to get the whole rows.
 fn expect_listed(rows: Str, options: Str = "") {
   input = readings_header + rows.lines().map(row => row.split(',').list()[..4].join(",")).join("\n")
@@ -263,8 +277,7 @@ fn expect_listed(rows: Str, options: Str = "") {
 }
 
 test "a reading in an untouched cell is cautioned as far as the tolerances reach" with scenarios {
-  with_tool(() => {
-    write_fine_table()
+  with_fine_table(() => {
     expect_listed("""
       2026-06-01T00:00:00Z,5745.0,19.90,10.000,converted,liquid,776.781,7767.810,near_curve
       2026-06-01T00:05:00Z,5754.2,19.75,10.000,converted,liquid,779.198,7791.980,near_curve
@@ -278,9 +291,7 @@ test "a reading in an untouched cell is cautioned as far as the tolerances reach
 }
 
 test "it's cautioned too if they reach where the boundary might go on" with scenarios {
-  with_tool(() => {
-    write_fine_table()
-    write_file("curve", curve_header + "19,5596\n20,5729.2\n")
+  with_files(fine_table, curve_header + "19,5596\n20,5729.2\n", () => {
     expect_listed("""
       2026-06-01T00:00:00Z,5700.0,19.00,10.000,converted,liquid,789.400,7894.000,
       2026-06-01T00:05:00Z,5520.0,19.10,10.000,uncertain,,,,
@@ -293,28 +304,22 @@ test "it's cautioned too if they reach where the boundary might go on" with scen
   })
 }
 
-const critical_curve = curve_header + "29,7050.8\n30,7213.6\n30.98,7377.3\n"
-
 test "past the critical point, near_curve comes before mixed_cell" with scenarios {
-  with_tool(() => {
-    write_file("curve", critical_curve)
-    write_file(
-      "table",
-      table_header + """
-        7500,30,660.8
-        7500,35,273.7
-        7500,40,231.8
-        8000,30,702.1
-        8000,35,425.1
-        8000,40,278.5
-        8500,30,726.6
-        8500,35,608.5
-        8500,40,356.0
-        9000,30,744.8
-        9000,35,661.3
-        9000,40,483.8
-        """,
-    )
+  entries = """
+    7500,30,660.8
+    7500,35,273.7
+    7500,40,231.8
+    8000,30,702.1
+    8000,35,425.1
+    8000,40,278.5
+    8500,30,726.6
+    8500,35,608.5
+    8500,40,356.0
+    9000,30,744.8
+    9000,35,661.3
+    9000,40,483.8
+    """
+  with_critical_table(entries, () => {
     expect_listed(
       """
         2026-06-01T00:00:00Z,7500.0,30.90,10.000,converted,liquid,591.122,5911.220,near_curve
@@ -331,25 +336,21 @@ test "past the critical point, near_curve comes before mixed_cell" with scenario
 
 test "an entry of exactly 467.6 kg/m³ makes a cell mixed, and so does one with no weight"
     with scenarios {
-  with_tool(() => {
-    write_file("curve", critical_curve)
-    write_file(
-      "table",
-      table_header + """
-        8000,35,467.6
-        8000,36,400
-        8000,37,350
-        8200,35,467.6
-        8200,36,467.599
-        8200,37,420
-        8400,35,600
-        8400,36,560
-        8400,37,467.601
-        8600,35,640
-        8600,36,600
-        8600,37,550
-        """,
-    )
+  entries = """
+    8000,35,467.6
+    8000,36,400
+    8000,37,350
+    8200,35,467.6
+    8200,36,467.599
+    8200,37,420
+    8400,35,600
+    8400,36,560
+    8400,37,467.601
+    8600,35,640
+    8600,36,600
+    8600,37,550
+    """
+  with_critical_table(entries, () => {
     expect_listed("""
       2026-06-01T00:00:00Z,8100.0,35.50,10.000,converted,supercritical,450.700,4507.000,mixed_cell
       2026-06-01T00:05:00Z,8100.0,36.50,10.000,converted,supercritical,409.400,4094.000,
@@ -360,33 +361,26 @@ test "an entry of exactly 467.6 kg/m³ makes a cell mixed, and so does one with 
 }
 
 test "compare counts each day's cautions, and gives their mass" with scenarios {
-  with_tool(() => {
-    write_file("curve", critical_curve)
-    write_file(
-      "table",
-      table_header + """
-          7000,30,266.9
-          7000,35,220.4
-          7500,30,660.8
-          7500,35,273.7
-          8000,30,702.1
-          8000,35,425.1
-          8500,30,726.6
-          8500,35,608.5
-          """,
-    )
-    write_file(
-      "readings",
-      readings_header + """
-          2026-06-01T00:00:00Z,7500,30.9,10.5
-          2026-06-01T00:05:00Z,7700,33,12.25
-          2026-06-01T00:10:00Z,7600,30.5,9
-          2026-06-02T00:15:00Z,7300,30.5,8
-          2026-06-02T00:20:00Z,7100,34,20
-          2026-06-02T00:25:00Z,1500,20,2
-          2026-06-03T00:30:00Z,8200,31,11.111
-          """,
-    )
+  entries = """
+    7000,30,266.9
+    7000,35,220.4
+    7500,30,660.8
+    7500,35,273.7
+    8000,30,702.1
+    8000,35,425.1
+    8500,30,726.6
+    8500,35,608.5
+    """
+  with_critical_table(entries, () => {
+    write_readings("""
+      2026-06-01T00:00:00Z,7500,30.9,10.5
+      2026-06-01T00:05:00Z,7700,33,12.25
+      2026-06-01T00:10:00Z,7600,30.5,9
+      2026-06-02T00:15:00Z,7300,30.5,8
+      2026-06-02T00:20:00Z,7100,34,20
+      2026-06-02T00:25:00Z,1500,20,2
+      2026-06-03T00:30:00Z,8200,31,11.111
+      """)
     expect run_command("compare table curve readings --pressure-tolerance 150") == CommandResult {
       stdout: """
         Tonnes injected, over the converted readings
@@ -425,8 +419,7 @@ test "compare counts each day's cautions, and gives their mass" with scenarios {
 }
 
 test "ditto marks stop the run, and don't merge the rows between them" with scenarios {
-  with_tool(() => {
-    write_fine_table()
+  with_fine_table(() => {
     write_file(
       "readings",
       """
@@ -451,8 +444,7 @@ test "ditto marks stop the run, and don't merge the rows between them" with scen
 }
 
 test "a line break in a quoted cell is refused even if it's meant" with scenarios {
-  with_tool(() => {
-    write_fine_table()
+  with_fine_table(() => {
     write_file(
       "curve",
       """
@@ -465,7 +457,7 @@ test "a line break in a quoted cell is refused even if it's meant" with scenario
 
         """,
     )
-    write_file("readings", readings_header + "2026-06-01T00:00:00Z,5900,19.5,15\n")
+    write_readings("2026-06-01T00:00:00Z,5900,19.5,15\n")
     expect run_command("compare table curve readings")
       == CommandResult { exit_code: 1, stderr: "density: curve: line 3: a quote isn't closed\n" }
   })
@@ -486,7 +478,7 @@ test "each row is counted once, however it ends" (ends: RowEnds, is_trimmed: Boo
   rows = ends.map(end => "2027-01-01T00:00:00Z,5500,5,1,{end.text}")
   whole = "{readings_header.trim()},note\n{rows.join("")}"
   input = if is_trimmed { whole.trim() } else { whole[..] }
-  with_tool(() => {
+  with_small_table(() => {
     expect run_command("convert table curve -", input: input).stdout.lines().size == 1 + ends.size
     report = run_command("compare table curve -", input: input).stdout
     total = report.lines().first_where(line => line.starts_with("Total")) else ""
@@ -520,7 +512,7 @@ test "whatever the notes hold, every row is listed or the run fails" (lines: Not
     input.add("{cells},{note.text}{end.text}")
   }
 
-  with_tool(() => {
+  with_small_table(() => {
     result = run_command("convert table curve -", input: input)
     if lines.all(((note, end)) => note is :quoted | :empty and end is not :old_mac) {
       expect result.exit_code == 0
@@ -544,8 +536,8 @@ test "a quoted line break is refused where it opens, in any line of any file" wi
     "a quote isn't closed"
   }
 
-  with_tool(() => {
-    contents = read_file(file) else panic("with_tool wrote it")
+  with_small_table(() => {
+    contents = read_file(file) else panic("with_files wrote it")
     var noted = ""
     for index, line in contents.lines() {
       gap = if index + 1 == line_number { end.text } else { " " }
@@ -609,7 +601,7 @@ test "a curve that puts an entry on the wrong side is refused" with scenarios {
 }
 
 test "wrong arguments and missing files exit with 2" with scenarios {
-  with_tool(() => {
+  with_small_table(() => {
     expect run_command("convert x curve readings")
       == CommandResult { exit_code: 2, stderr: "density: \"x\": no such file or folder\n" }
     expect run_command("convert table curve").exit_code == 2
@@ -621,9 +613,8 @@ const ledger_header = "day,measured,estimated,unbooked,repeats,cautioned,missing
   + "measured_t,estimated_t,booked_t,unbooked_m3\n"
 
 fn expect_ledger(rows: Str, ledger: Str, options: Str = "") {
-  with_tool(() => {
-    write_fine_table()
-    write_file("readings", readings_header + rows)
+  with_fine_table(() => {
+    write_readings(rows)
     expect run_command("book table curve readings {options}")
       == CommandResult { stdout: "{ledger_header}{ledger}\n" }
   })
@@ -657,9 +648,8 @@ test "book prints each day's measured, estimated and unbooked readings" with sce
 
 test "--estimates lists each estimate with its source, in time order" with scenarios {
   rows = each(across_midnight, across_midnight.lines().reversed().join("\n"))
-  with_tool(() => {
-    write_fine_table()
-    write_file("readings", readings_header + rows)
+  with_fine_table(() => {
+    write_readings(rows)
     expect run_command("book table curve readings --estimates") == CommandResult {
       stdout: """
         day,time,volume_m3,source_time,density_kg_m3,mass_kg
@@ -737,8 +727,7 @@ test "the ledger adds up as it's printed" with scenarios {
 }
 
 test "with no readings, the ledger is a total of zeros" with scenarios {
-  with_tool(() => {
-    write_fine_table()
+  with_fine_table(() => {
     expect run_command("book table curve -", input: readings_header)
       == CommandResult { stdout: "{ledger_header}total,0,0,0,0,0,0,0.000,0.000,0.000,0.000\n" }
   })
@@ -760,9 +749,8 @@ test "rows that differ about one moment are named by their lines" with scenarios
     {gap}2026-06-01T02:00:00+02:00,6000,19,10.001
     """
   problem = "lines 2 and {last_line} have different figures for 2026-06-01T00:00:00Z"
-  with_tool(() => {
-    write_fine_table()
-    write_file("readings", readings_header + rows)
+  with_fine_table(() => {
+    write_readings(rows)
     expect run_command("book table curve readings")
       == CommandResult { exit_code: 1, stderr: "density: readings: {problem}\n" }
     expect run_command("book table curve - --estimates", input: readings_header + rows)
@@ -777,7 +765,7 @@ test "an option of book's that's malformed or out of range is named" with scenar
     ("--day-start", each("06:00", "24:00Z")),
     ("--method", each("mean", "Line", "lin")),
   )
-  with_tool(() => {
+  with_small_table(() => {
     result = run_command("book table curve readings {option} {value}")
     expect result.exit_code == 2 and result.stdout == "" and result.stderr.contains(option)
   })
@@ -786,9 +774,8 @@ test "an option of book's that's malformed or out of range is named" with scenar
 const estimates_header = "day,time,volume_m3,source_time,density_kg_m3,mass_kg\n"
 
 fn expect_estimates(rows: Str, estimates: Str, options: Str) {
-  with_tool(() => {
-    write_fine_table()
-    write_file("readings", readings_header + rows)
+  with_fine_table(() => {
+    write_readings(rows)
     expect run_command("book table curve readings --estimates {options}")
       == CommandResult { stdout: "{estimates_header}{estimates}\n" }
   })
@@ -916,30 +903,14 @@ test "it's a supercritical source's density that decides whether a line may use 
     (neither, gas, "{start}/{end},240.000,240.000"),
   )
   input = "{readings_header}{start},{before},1\n2026-06-01T00:10:00Z,7213.6,30,1\n{end},{after},1"
-  with_tool(() => {
-    write_file("curve", critical_curve)
-    write_file(
-      "table",
-      table_header
-        + "7000,30,260\n7000,35,220\n7000,40,200\n7000,45,180\n"
-        + "7500,30,660\n7500,35,500\n7500,40,240\n7500,45,220\n"
-        + "8000,30,700\n8000,35,600\n8000,40,280\n8000,45,260\n",
-    )
+  entries = "7000,30,260\n7000,35,220\n7000,40,200\n7000,45,180\n"
+    + "7500,30,660\n7500,35,500\n7500,40,240\n7500,45,220\n"
+    + "8000,30,700\n8000,35,600\n8000,40,280\n8000,45,260\n"
+  with_critical_table(entries, () => {
     expect run_command("book table curve - --method line --estimates", input: input)
       == CommandResult {
         stdout: "{estimates_header}2026-06-01,2026-06-01T00:10:00Z,1.000,{expected}\n",
       }
-  })
-}
-
-const sample_table: Str = embed "../sample/table.csv"
-const sample_curve: Str = embed "../sample/boundary.csv"
-
-fn with_sample_files(scene: fn()) {
-  with_tool(() => {
-    write_file("table", sample_table)
-    write_file("curve", sample_curve)
-    scene()
   })
 }
 
@@ -949,8 +920,8 @@ test "a failed meter's 999999 stops the run, though a volume at the limit doesn'
     2026-06-01T00:10:00Z,6500,20,{each("999999", "5000.001")}
     2026-06-01T00:20:00Z,6500,20,15
     """
-  with_sample_files(() => {
-    write_file("readings", readings_header + rows)
+  with_sample_table(() => {
+    write_readings(rows)
     expect run_command("book table curve readings") == CommandResult {
       exit_code: 1,
       stderr: "density: readings: volume_m3: must be at most 5000.000 (--max-volume), on line 3\n",
@@ -967,9 +938,8 @@ test "--max-volume sets every command's limit, even for a reading outside the ta
     """
   first = "2026-06-01T00:00:00Z,6000.0,19.00,6000.000,converted,liquid,796.700,4780200.000,\n"
   stderr = "density: readings: volume_m3: must be at most 6000.000 (--max-volume), on line 3\n"
-  with_tool(() => {
-    write_fine_table()
-    write_file("readings", readings_header + rows)
+  with_fine_table(() => {
+    write_readings(rows)
     for command in ["convert", "compare", "book", "book --estimates"] {
       stdout = if command == "convert" { listing.header + first } else { "" }
       expect run_command("{command} table curve readings --max-volume 6000")
@@ -988,12 +958,12 @@ const largest_volume = "9223372036854775.807"
 
 test "--max-volume takes what the volume column takes" with scenarios {
   volume = each("0", "-0", "+15", ".5", "5.", "15.0000", "1500e-2", " 15\t", largest_volume)
-  with_tool(() => { expect convert_volume(volume, limit: volume).exit_code == 0 })
+  with_small_table(() => { expect convert_volume(volume, limit: volume).exit_code == 0 })
 }
 
 test "and it's named if it's given anything else" with scenarios {
   volume = each("", " ", "-1", "-0.001", "0.0001", "1e3", "1,5", "1\n", "x", "9223372036854775.808")
-  with_tool(() => {
+  with_small_table(() => {
     expect convert_volume(volume, limit: largest_volume).exit_code == 1
     result = convert_volume("0", limit: volume)
     expect result.exit_code == 2 and result.stdout == "" and result.stderr.contains("--max-volume")
@@ -1001,7 +971,7 @@ test "and it's named if it's given anything else" with scenarios {
 }
 
 test "book refuses a week that's overlapped by a copy 1 ms later" with scenarios {
-  with_sample_files(() => {
+  with_sample_table(() => {
     week = run_command("sample --days 7").stdout
     expect run_command("book table curve -", input: week).stdout.ends_with(",11312.962,17.943\n")
 
@@ -1017,9 +987,8 @@ test "only book refuses rows that are less than a second apart" with scenarios {
   last = each("2026-06-01T01:59:59.001+02:00,6000,19,15", "2026-06-01T00:00:00.25Z,5660,19.5,1")
   rows = "2026-06-01T00:00:00Z,6000,19,15\n2026-06-01T00:10:00Z,6000,19,15\n{last}"
   stderr = "density: readings: lines 2 and 4 are less than a second apart\n"
-  with_tool(() => {
-    write_fine_table()
-    write_file("readings", readings_header + rows)
+  with_fine_table(() => {
+    write_readings(rows)
     for options in ["", "--method line --estimates"] {
       expect run_command("book table curve readings {options}")
         == CommandResult { exit_code: 1, stderr }
@@ -1035,7 +1004,7 @@ test "a curve with rows missing is refused, and doesn't turn liquid into gas" wi
   gap = sample_curve.cut_text("\n11,").0 + "\n25," + (sample_curve.cut_text("\n25,").1 else "")
   input = readings_header + "2026-06-01T00:00:00Z,5340,17,15"
   problem = "the curve has no point between 10.00 and 25.00 °C, which are more than 5 °C apart"
-  with_sample_files(() => {
+  with_sample_table(() => {
     expect run_command("convert table curve -", input: input).stdout.ends_with(",uncertain,,,,\n")
 
     write_file("curve", gap)
@@ -1066,7 +1035,7 @@ test "a typo that puts the table out of order is refused" with scenarios {
   )
   stderr = "density: table: density can't fall with pressure or rise with temperature, "
     + "but the table has {problem}\n"
-  with_sample_files(() => {
+  with_sample_table(() => {
     write_file("table", sample_table.replace(right, typo))
     for command in ["convert", "compare", "book"] {
       expect run_command("{command} table curve readings") == CommandResult { exit_code: 1, stderr }
@@ -1075,13 +1044,11 @@ test "a typo that puts the table out of order is refused" with scenarios {
 }
 
 test "a table may have equal densities, but can't be out of order by 0.001 kg/m³" with scenarios {
-  with_tool(() => {
-    write_fine_table()
-    fine = read_file("table") else panic("it was just written")
-    write_file("table", fine.replace("783.7", "796.7").replace("140.8", "143.0"))
+  with_fine_table(() => {
+    write_file("table", fine_table.replace("783.7", "796.7").replace("140.8", "143.0"))
     expect run_command("compare table curve readings").exit_code == 0
 
-    write_file("table", fine.replace("783.7", "796.701"))
+    write_file("table", fine_table.replace("783.7", "796.701"))
     result = run_command("compare table curve readings")
     expect result.exit_code == 1 and result.stdout == ""
     expect result.stderr.starts_with("density: table: density can't fall")
@@ -1107,7 +1074,7 @@ test "a line never crosses 467.6 kg/m³, but joins sources on one side of it" wi
     2026-06-01,2026-06-01T01:10:00Z,15.000,2026-06-01T01:00:00Z/2026-06-01T01:20:00Z,748.118,11221.770
 
     """
-  with_sample_files(() => {
+  with_sample_table(() => {
     expect run_command("book table curve - --method line --estimates", input: input)
       == CommandResult { stdout }
   })
