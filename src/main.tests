@@ -612,11 +612,16 @@ test "wrong arguments and missing files exit with 2" with scenarios {
 const ledger_header = "day,measured,estimated,unbooked,repeats,cautioned,missing,"
   + "measured_t,estimated_t,booked_t,unbooked_m3\n"
 
-fn expect_ledger(rows: Str, ledger: Str, options: Str = "") {
+const estimates_header = "day,time,volume_m3,source_time,density_kg_m3,mass_kg\n"
+
+// Books the rows by the fine table, and expects this output below the header that the options ask
+// for.
+fn expect_booked(rows: Str, output: Str, options: Str = "") {
+  header = if options.contains("--estimates") { estimates_header } else { ledger_header }
   with_fine_table(() => {
     write_readings(rows)
     expect run_command("book table curve readings {options}")
-      == CommandResult { stdout: "{ledger_header}{ledger}\n" }
+      == CommandResult { stdout: "{header}{output}\n" }
   })
 }
 
@@ -639,7 +644,7 @@ const across_midnight = """
   """
 
 test "book prints each day's measured, estimated and unbooked readings" with scenarios {
-  expect_ledger(across_midnight, """
+  expect_booked(across_midnight, """
     2026-06-01,4,2,2,0,1,136,25.348,6.050,31.398,9.000
     2026-06-02,3,2,1,0,0,138,17.342,5.525,22.867,1.500
     total,7,4,3,0,1,274,42.690,11.575,54.265,10.500
@@ -648,23 +653,20 @@ test "book prints each day's measured, estimated and unbooked readings" with sce
 
 test "--estimates lists each estimate with its source, in time order" with scenarios {
   rows = each(across_midnight, across_midnight.lines().reversed().join("\n"))
-  with_fine_table(() => {
-    write_readings(rows)
-    expect run_command("book table curve readings --estimates") == CommandResult {
-      stdout: """
-        day,time,volume_m3,source_time,density_kg_m3,mass_kg
-        2026-06-01,2026-06-01T22:10:00Z,12.000,2026-06-01T22:20:00Z,177.600,2131.200
-        2026-06-01,2026-06-01T23:50:00Z,5.000,2026-06-01T23:30:00Z,783.700,3918.500
-        2026-06-02,2026-06-02T00:00:00Z,4.000,2026-06-01T23:30:00Z,783.700,3134.800
-        2026-06-02,2026-06-02T00:30:00Z,3.000,2026-06-02T00:20:00Z,796.700,2390.100
-
-        """,
-    }
-  })
+  expect_booked(
+    rows,
+    """
+      2026-06-01,2026-06-01T22:10:00Z,12.000,2026-06-01T22:20:00Z,177.600,2131.200
+      2026-06-01,2026-06-01T23:50:00Z,5.000,2026-06-01T23:30:00Z,783.700,3918.500
+      2026-06-02,2026-06-02T00:00:00Z,4.000,2026-06-01T23:30:00Z,783.700,3134.800
+      2026-06-02,2026-06-02T00:30:00Z,3.000,2026-06-02T00:20:00Z,796.700,2390.100
+      """,
+    options: "--estimates",
+  )
 }
 
 test "both sources have to be within --reach" with scenarios {
-  expect_ledger(
+  expect_booked(
     """
       2026-06-01T00:00:00Z,6000,19,10
       2026-06-01T00:09:59Z,5660,19.5,1
@@ -682,7 +684,7 @@ test "both sources have to be within --reach" with scenarios {
 }
 
 test "the site sets its days and slots, and a repeat may be written differently" with scenarios {
-  expect_ledger(
+  expect_booked(
     """
       2026-06-04T06:00:00-05:00,6000,20,5
       2026-06-01T10:59:59Z,6000,19,10
@@ -708,7 +710,7 @@ test "the site sets its days and slots, and a repeat may be written differently"
 }
 
 test "the ledger adds up as it's printed" with scenarios {
-  expect_ledger(
+  expect_booked(
     """
       2026-06-01T00:00:00Z,5000,19,0.75
       2026-06-01T00:10:00Z,5660,19.5,1.5
@@ -734,7 +736,7 @@ test "with no readings, the ledger is a total of zeros" with scenarios {
 }
 
 test "book takes the tolerances" with scenarios {
-  expect_ledger(
+  expect_booked(
     "2026-06-01T00:00:00Z,5660,19.5,10",
     "2026-06-01,1,0,0,0,0,143,1.753,0.000,1.753,0.000\ntotal,1,0,0,0,0,143,1.753,0.000,1.753,0.000",
     options: "--pressure-tolerance 0 --temperature-tolerance 0",
@@ -771,16 +773,6 @@ test "an option of book's that's malformed or out of range is named" with scenar
   })
 }
 
-const estimates_header = "day,time,volume_m3,source_time,density_kg_m3,mass_kg\n"
-
-fn expect_estimates(rows: Str, estimates: Str, options: Str) {
-  with_fine_table(() => {
-    write_readings(rows)
-    expect run_command("book table curve readings --estimates {options}")
-      == CommandResult { stdout: "{estimates_header}{estimates}\n" }
-  })
-}
-
 // Three uncertain readings between two liquid sources, and then one between two of gas.
 const two_gaps = """
   2026-06-01T23:30:00Z,6000,19,10
@@ -794,7 +786,7 @@ const two_gaps = """
   """
 
 test "--method line books each estimate on the line between its sources" with scenarios {
-  expect_ledger(
+  expect_booked(
     two_gaps,
     """
       2026-06-01,1,2,0,0,0,141,7.967,13.472,21.439,0.000
@@ -806,7 +798,7 @@ test "--method line books each estimate on the line between its sources" with sc
 }
 
 test "a line lists both of its sources" with scenarios {
-  expect_estimates(
+  expect_booked(
     two_gaps,
     """
       2026-06-01,2026-06-01T23:40:00Z,12.000,2026-06-01T23:30:00Z/2026-06-02T00:10:00Z,793.450,9521.400
@@ -814,12 +806,12 @@ test "a line lists both of its sources" with scenarios {
       2026-06-02,2026-06-02T00:00:00Z,4.000,2026-06-01T23:30:00Z/2026-06-02T00:10:00Z,786.950,3147.800
       2026-06-02,2026-06-02T00:30:00Z,6.000,2026-06-02T00:20:00Z/2026-06-02T00:50:00Z,153.067,918.402
       """,
-    options: "--method line",
+    options: "--method line --estimates",
   )
 }
 
 test "--method lighter is the default" with scenarios {
-  expect_estimates(
+  expect_booked(
     two_gaps,
     """
       2026-06-01,2026-06-01T23:40:00Z,12.000,2026-06-02T00:10:00Z,783.700,9404.400
@@ -827,12 +819,12 @@ test "--method lighter is the default" with scenarios {
       2026-06-02,2026-06-02T00:00:00Z,4.000,2026-06-02T00:10:00Z,783.700,3134.800
       2026-06-02,2026-06-02T00:30:00Z,6.000,2026-06-02T00:20:00Z,140.800,844.800
       """,
-    options: each("--method lighter", ""),
+    options: each("--method lighter --estimates", "--estimates"),
   )
 }
 
 test "a line may fall, rise or be level, and fractions of a second count" with scenarios {
-  expect_estimates(
+  expect_booked(
     """
       2026-06-01T00:00:00Z,6000,19,10
       2026-06-01T00:01:00Z,5660,19.5,100
@@ -851,7 +843,7 @@ test "a line may fall, rise or be level, and fractions of a second count" with s
       2026-06-01,2026-06-01T00:40:00Z,2.000,2026-06-01T00:32:00Z/2026-06-01T00:50:00Z,796.700,1593.400
       2026-06-01,2026-06-01T00:50:01.25Z,1.000,2026-06-01T00:50:00Z/2026-06-01T00:50:12.5Z,795.400,795.400
       """,
-    options: "--method line",
+    options: "--method line --estimates",
   )
 }
 
@@ -869,7 +861,7 @@ const interrupted_gap = """
   """
 
 test "a line's sources have to be within --reach" with scenarios {
-  expect_ledger(
+  expect_booked(
     interrupted_gap,
     """
       2026-06-01,3,2,3,1,1,137,23.572,5.542,29.114,26.000
@@ -880,13 +872,13 @@ test "a line's sources have to be within --reach" with scenarios {
 }
 
 test "a line runs past a vent and a cautioned reading" with scenarios {
-  expect_estimates(
+  expect_booked(
     interrupted_gap,
     """
       2026-06-01,2026-06-01T00:20:00Z,3.000,2026-06-01T00:00:00Z/2026-06-01T01:00:00Z,788.033,2364.099
       2026-06-01,2026-06-01T00:50:00Z,4.000,2026-06-01T00:00:00Z/2026-06-01T01:00:00Z,794.533,3178.132
       """,
-    options: "--method line --reach 50",
+    options: "--method line --reach 50 --estimates",
   )
 }
 
