@@ -42,7 +42,7 @@ test "the boundary could continue lower and colder than the curve's first point"
   expect not curve().could_continue_into(Region { ..region, low: 3500, high: 3500 })
 }
 
-test "it could continue higher and hotter than the last, unless that's the critical point" {
+test "the boundary could continue past the curve's last point, unless that's the critical point" {
   short = Boundary(curve_up_to_20, Region { ..table_region, hot: 20 })
   region = Region { low: 5700.1, high: 5700.1, cold: 20, hot: 20.01 }
   expect short.could_continue_into(region)

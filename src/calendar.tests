@@ -5,7 +5,7 @@ test "a day's start is a local time and an offset" {
   expect DayStart.read("23:59-00:30") == DayStart { local: 1439, offset: -30 }
 }
 
-test "anything else is refused" {
+test "a day's start is refused unless it's HH:MM and an offset" {
   text = each(
     "",
     "Z",

@@ -67,7 +67,7 @@ test "a wrong answer from the C code stops the comparison, wherever the reading 
   expect_stops(reading, wrong)
 }
 
-test "so does a density for a reading that's outside the table" {
+test "a density from the C code for a reading outside the table stops the comparison" {
   sim.allow_panics(1)
   expect_stops(reading_on(1, 3999.9, 0, 1), 920)
 }

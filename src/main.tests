@@ -290,7 +290,8 @@ test "a reading in an untouched cell is cautioned as far as the tolerances reach
   })
 }
 
-test "it's cautioned too if they reach where the boundary might go on" with scenarios {
+test "a reading is cautioned if the tolerances reach where the boundary might go on"
+    with scenarios {
   with_files(fine_table, curve_header + "19,5596\n20,5729.2\n", () => {
     expect_listed("""
       2026-06-01T00:00:00Z,5700.0,19.00,10.000,converted,liquid,789.400,7894.000,
@@ -555,7 +556,7 @@ test "a file without a header isn't taken for one without readings" with scenari
   expect_refused("readings", contents, "the header has no column time")
 }
 
-test "a table with a gap is refused" with scenarios {
+test "a table with a missing entry is refused" with scenarios {
   contents = table_header + "4000,0,920\n4000,10,110\n5000,0,930\n"
   expect_refused("table", contents, "the table has no entry for 5000.0 kPa and 10.00 °C")
 }
@@ -665,7 +666,7 @@ test "--estimates lists each estimate with its source, in time order" with scena
   )
 }
 
-test "both sources have to be within --reach" with scenarios {
+test "both of an estimate's sources have to be within --reach" with scenarios {
   expect_booked(
     """
       2026-06-01T00:00:00Z,6000,19,10
@@ -953,7 +954,7 @@ test "--max-volume takes what the volume column takes" with scenarios {
   with_small_table(() => { expect convert_volume(volume, limit: volume).exit_code == 0 })
 }
 
-test "and it's named if it's given anything else" with scenarios {
+test "--max-volume refuses what the volume column refuses, and the error names it" with scenarios {
   volume = each("", " ", "-1", "-0.001", "0.0001", "1e3", "1,5", "1\n", "x", "9223372036854775.808")
   with_small_table(() => {
     expect convert_volume(volume, limit: largest_volume).exit_code == 1

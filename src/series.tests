@@ -23,7 +23,7 @@ test "rows for one moment conflict if any figure differs" {
   }
 }
 
-test "so do rows that are less than a second apart, whatever their figures or order" {
+test "rows conflict if they're less than a second apart, whatever their figures or order" {
   early = reading_at(-1, 5500)
   late = reading_at(each(0, 1_000_000, second - 2), each(5500, 4500, 100))
   far = reading_at(5 * second, 5500)
