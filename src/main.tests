@@ -2,9 +2,9 @@
 import server/scenarios { CommandResult, read_file, run_command, write_file }
 import ./fixtures
 
-const table_header = "pressure_kpa,temperature_c,density_kg_m3\n"
-const curve_header = "temperature_c,pressure_kpa\n"
-const readings_header = "time,pressure_kpa,temperature_c,volume_m3\n"
+pub const table_header = "pressure_kpa,temperature_c,density_kg_m3\n"
+pub const curve_header = "temperature_c,pressure_kpa\n"
+pub const readings_header = "time,pressure_kpa,temperature_c,volume_m3\n"
 
 const usual_readings = """
   2027-01-02T00:00:00Z,4500,15,30
@@ -34,7 +34,7 @@ fn with_small_table(scene: fn()) {
 }
 
 // Liquid in the two upper rows and gas in the two lower, with the curve in the cell between them.
-const fine_table = table_header + """
+pub const fine_table = table_header + """
   5000,19,143.0
   5000,20,140.8
   5500,19,177.6
@@ -45,7 +45,7 @@ const fine_table = table_header + """
   6000,20,783.7
   """
 
-fn with_fine_table(scene: fn()) {
+pub fn with_fine_table(scene: fn()) {
   with_files(fine_table, curve_header + "18,5465.2\n19,5596\n20,5729.2\n21,5864.9\n", scene)
 }
 
@@ -54,10 +54,10 @@ fn with_critical_table(entries: Str, scene: fn()) {
   with_files(table_header + entries, curve_header + "29,7050.8\n30,7213.6\n30.98,7377.3\n", scene)
 }
 
-const sample_table: Str = embed "../sample/table.csv"
-const sample_curve: Str = embed "../sample/boundary.csv"
+pub const sample_table: Str = embed "../sample/table.csv"
+pub const sample_curve: Str = embed "../sample/boundary.csv"
 
-fn with_sample_table(scene: fn()) { with_files(sample_table, sample_curve, scene) }
+pub fn with_sample_table(scene: fn()) { with_files(sample_table, sample_curve, scene) }
 
 test "convert lists every reading, in order" with scenarios {
   with_small_table(() => {
@@ -220,7 +220,7 @@ test "made-up readings repeat with their seed, and are of every kind" with scena
   })
 }
 
-fn expect_refused(file: Str, contents: Str, problem: Str) {
+pub fn expect_refused(file: Str, contents: Str, problem: Str) {
   with_small_table(() => {
     write_file(file, contents)
     result = run_command("convert table curve readings")
@@ -554,51 +554,6 @@ test "a quoted line break is refused where it opens, in any line of any file" wi
 test "a file without a header isn't taken for one without readings" with scenarios {
   contents = each("", "2027-01-01T00:00:00Z,5500,5,1\n")
   expect_refused("readings", contents, "the header has no column time")
-}
-
-test "a table with a missing entry is refused" with scenarios {
-  contents = table_header + "4000,0,920\n4000,10,110\n5000,0,930\n"
-  expect_refused("table", contents, "the table has no entry for 5000.0 kPa and 10.00 °C")
-}
-
-test "a table that's too small, repeats an entry or could overflow the C code is refused"
-    with scenarios {
-  (rows, problem) = each(
-    ("4000,0,920", "the table needs at least two pressures and two temperatures"),
-    ("4000,0,920\n4000.0,0,921", "the table has two entries for 4000.0 kPa and 0.00 °C"),
-    ("-0.1,0,920", "pressure_kpa: must be 0 to 1000000, on line 2"),
-    ("1000000.1,0,920", "pressure_kpa: must be 0 to 1000000, on line 2"),
-    ("4000,-273.16,920", "temperature_c: must be -273.15 to 1000, on line 2"),
-    ("4000,1000.01,920", "temperature_c: must be -273.15 to 1000, on line 2"),
-    ("4000,0,-0.001", "density_kg_m3: must be 0 to 2000, on line 2"),
-    ("4000,0,2000.001", "density_kg_m3: must be 0 to 2000, on line 2"),
-  )
-  expect_refused("table", table_header + rows, problem)
-}
-
-test "a curve that's a lone point, falls or starts late is refused" with scenarios {
-  (points, problem) = each(
-    ("0,3500", "the curve needs at least two points"),
-    ("0,3500\n20,3400\n31,7400", "pressure and temperature don't both rise at 20.00 °C"),
-    ("0.01,3500\n20,5700\n31,7400", "the curve starts above the table's lowest temperature"),
-  )
-  expect_refused("curve", curve_header + points, problem)
-}
-
-test "a curve that's cut short is refused" with scenarios {
-  contents = curve_header + "0,3500\n20,5700\n"
-  expect_refused("curve", contents, "the curve stops short of the critical point, at 30.98 °C")
-}
-
-test "a curve that puts an entry on the wrong side is refused" with scenarios {
-  in_bar = fixtures.curve.map(point => "{point.temperature},{point.pressure.div(100, :half_up)}")
-  too_high = fixtures.curve.map(point => "{point.temperature},{point.pressure + 600}")
-  (points, problem) = each(
-    (in_bar, "4000.0 kPa and 10.00 °C liquid, but the table has 110.000"),
-    (too_high, "4000.0 kPa and 0.00 °C gas, but the table has 920.000"),
-  )
-  contents = curve_header + points.join("\n")
-  expect_refused("curve", contents, "the curve makes {problem} kg/m³ there")
 }
 
 test "wrong arguments and missing files exit with 2" with scenarios {
@@ -990,61 +945,6 @@ test "only book refuses rows that are less than a second apart" with scenarios {
     for command in ["convert", "compare"] {
       expect run_command("{command} table curve readings").exit_code == 0
     }
-  })
-}
-
-test "a curve with rows missing is refused, and doesn't turn liquid into gas" with scenarios {
-  gap = sample_curve.cut_text("\n11,").0 + "\n25," + (sample_curve.cut_text("\n25,").1 else "")
-  input = readings_header + "2026-06-01T00:00:00Z,5340,17,15"
-  problem = "the curve has no point between 10.00 and 25.00 °C, which are more than 5 °C apart"
-  with_sample_table(() => {
-    expect run_command("convert table curve -", input: input).stdout.ends_with(",uncertain,,,,\n")
-
-    write_file("curve", gap)
-    for command in ["convert", "compare", "book"] {
-      expect run_command("{command} table curve -", input: input)
-        == CommandResult { exit_code: 1, stderr: "density: curve: {problem}\n" }
-    }
-  })
-}
-
-test "a typo that puts the table out of order is refused" with scenarios {
-  (right, typo, problem) = each(
-    (
-      "6500,20,797.420",
-      "6500,20,977.420",
-      "847.549 kg/m³ at 6500.0 kPa and 15.00 °C, and 977.420 kg/m³ at 6500.0 kPa and 20.00 °C",
-    ),
-    (
-      "8000,45,241.255",
-      "8000,45,24.125",
-      "209.414 kg/m³ at 7500.0 kPa and 45.00 °C, and 24.125 kg/m³ at 8000.0 kPa and 45.00 °C",
-    ),
-    (
-      "10000,20,856.088",
-      "10000,20,889.740",
-      "889.739 kg/m³ at 10000.0 kPa and 15.00 °C, and 889.740 kg/m³ at 10000.0 kPa and 20.00 °C",
-    ),
-  )
-  stderr = "density: table: density can't fall with pressure or rise with temperature, "
-    + "but the table has {problem}\n"
-  with_sample_table(() => {
-    write_file("table", sample_table.replace(right, typo))
-    for command in ["convert", "compare", "book"] {
-      expect run_command("{command} table curve readings") == CommandResult { exit_code: 1, stderr }
-    }
-  })
-}
-
-test "a table may have equal densities, but can't be out of order by 0.001 kg/m³" with scenarios {
-  with_fine_table(() => {
-    write_file("table", fine_table.replace("783.7", "796.7").replace("140.8", "143.0"))
-    expect run_command("compare table curve readings").exit_code == 0
-
-    write_file("table", fine_table.replace("783.7", "796.701"))
-    result = run_command("compare table curve readings")
-    expect result.exit_code == 1 and result.stdout == ""
-    expect result.stderr.starts_with("density: table: density can't fall")
   })
 }
 
