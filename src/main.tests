@@ -50,6 +50,18 @@ pub fn with_fine_table(scene: fn()) {
   with_files(fine_table, curve_header + "18,5465.2\n19,5596\n20,5729.2\n21,5864.9\n", scene)
 }
 
+// The curve passes exactly through the entry at 5000 kPa and 15 °C.
+pub const coarse_table = table_header
+  + "4000,10,108\n4000,15,102\n4000,20,97\n4000,25,93\n"
+  + "5000,10,868\n5000,15,500\n5000,20,141\n5000,25,131\n"
+  + "6000,10,882\n6000,15,840\n6000,20,783\n6000,25,190\n"
+  + "7000,10,893\n7000,15,855\n7000,20,809\n7000,25,743\n"
+
+pub fn with_coarse_table(scene: fn()) {
+  curve = "5,3950\n10,4500\n15,5000\n20,5700\n25,6400\n30,7200\n"
+  with_files(coarse_table, curve_header + curve, scene)
+}
+
 // A table of these entries, with a curve that ends at the critical point.
 pub fn with_critical_table(entries: Str, scene: fn()) {
   with_files(table_header + entries, curve_header + "29,7050.8\n30,7213.6\n30.98,7377.3\n", scene)

@@ -1,8 +1,8 @@
 // The ledger and the estimates that `book` prints, and the rows and options that it refuses.
 import server/scenarios { CommandResult, run_command, write_file }
 import ../main {
-  expect_booked, ledger_header, readings_header, with_fine_table, with_sample_table,
-  with_small_table, write_readings,
+  expect_booked, ledger_header, readings_header, with_coarse_table, with_fine_table,
+  with_sample_table, with_small_table, write_readings,
 }
 
 // The reading at 23:40 has a caution, so it's no source for the two after it.
@@ -87,6 +87,27 @@ test "the site sets its days and slots, and a repeat may be written differently"
       """,
     options: "--day-start 06:00-05:00 --interval 360",
   )
+}
+
+test "a leap second is the second after it, and a reading just before its mark misses its slot"
+    with scenarios {
+  with_coarse_table(() => {
+    write_readings("""
+      2016-12-31T23:59:60Z,6500,12,10
+      2017-01-01T00:00:00Z,6500,12,10
+      2017-01-01T05:59:59Z,6500,12,10
+      2017-01-01T12:00:00Z,6500,12,10
+      2017-01-01T18:00:01Z,6500,12,10
+      """)
+    expect run_command("book table curve readings --interval 360") == CommandResult {
+      stdout: """
+        day,measured,estimated,unbooked,repeats,cautioned,missing,measured_t,estimated_t,booked_t,unbooked_m3
+        2017-01-01,4,0,0,1,0,1,34.860,0.000,34.860,0.000
+        total,4,0,0,1,0,1,34.860,0.000,34.860,0.000
+
+        """,
+    }
+  })
 }
 
 test "the ledger adds up as it's printed" with scenarios {
@@ -180,5 +201,12 @@ test "an option of book's that's malformed or out of range is named" with scenar
   with_small_table(() => {
     result = run_command("book table curve readings {option} {value}")
     expect result.exit_code == 2 and result.stdout == "" and result.stderr.contains(option)
+  })
+}
+
+test "book exits with 2 if its readings can't be found" with scenarios {
+  with_coarse_table(() => {
+    expect run_command("book table curve absent")
+      == CommandResult { exit_code: 2, stderr: "density: \"absent\": no such file or folder\n" }
   })
 }

@@ -1,6 +1,8 @@
 // The report that `compare` prints.
 import server/scenarios { CommandResult, run_command }
-import ../main { readings_header, with_critical_table, with_small_table, write_readings }
+import ../main {
+  readings_header, with_coarse_table, with_critical_table, with_small_table, write_readings,
+}
 
 test "compare reports each day's tonnage, what it left out, and the cells responsible"
     with scenarios {
@@ -102,6 +104,88 @@ test "compare counts each day's cautions, and gives their mass" with scenarios {
         kPa \\ °C    30..35
         7000..7500      #1
         #N is listed above, / is touched by the boundary but had no readings, and . is untouched.
+
+        """,
+    }
+  })
+}
+
+test "compare counts identical rows twice, and has no row for a day without readings"
+    with scenarios {
+  with_coarse_table(() => {
+    write_readings("""
+      2026-06-04T09:00:00Z,5250,19,20
+      2026-06-02T00:30:00+01:00,6200,22,10
+      2026-06-01T12:00:00Z,5500,16,10
+      2026-06-01T12:00:00Z,5500,16,10
+      2026-06-01T19:00:00-05:00,5700,20,4
+      2026-06-04T10:00:00Z,6500,12,10
+      """)
+    expect run_command("compare table curve readings") == CommandResult {
+      stdout: """
+        Tonnes injected, over the converted readings
+        Day (UTC)   Readings  Converted  Uncertain  Outside   Old t   New t  Change t
+        2026-06-01         3          3          0        0  18.500  24.401    +5.901
+        2026-06-02         1          0          1        0   0.000   0.000     0.000
+        2026-06-04         2          2          0        0  15.879  11.535    -4.344
+        Total              6          5          1        0  34.379  35.936    +1.557
+
+        Left out of both the old and the new tonnage
+        Day (UTC)   Uncertain m³  Old t  Low t  High t  Outside m³
+        2026-06-01         0.000  0.000  0.000   0.000       0.000
+        2026-06-02         4.000  2.362  0.524   3.132       0.000
+        2026-06-04         0.000  0.000  0.000   0.000       0.000
+        Total              4.000  2.362  0.524   3.132       0.000
+
+        Converted with a caution, and included in both tonnages
+        Day (UTC)   Near curve  Mixed cell  Tonnes
+        2026-06-01           0           0   0.000
+        2026-06-02           0           0   0.000
+        2026-06-04           0           0   0.000
+        Total                0           0   0.000
+
+        Cells responsible, with the largest change first
+        Cell         kPa      °C  Converted  Uncertain   Old t   New t  Change t
+        #1    6000..7000  20..25          1          0   5.932   7.829    +1.897
+        #2    5000..6000  15..20          3          0  19.732  19.392    -0.340
+        #3    5000..6000  20..25          0          1   0.000   0.000     0.000
+
+        Map of the table along the boundary, with liquid above and gas below
+        kPa \\ °C    10..15  15..20  20..25
+        6000..7000       .       .      #1
+        5000..6000       /      #2      #3
+        4000..5000       /       /       .
+        #N is listed above, / is touched by the boundary but had no readings, and . is untouched.
+
+        """,
+    }
+  })
+}
+
+test "compare leaves a failed gauge's volume out of both tonnages" with scenarios {
+  with_coarse_table(() => {
+    write_readings("""
+      2026-06-01T00:00:00Z,6500,12,10
+      2026-06-01T00:10:00Z,-9999,12,2.5
+      """)
+    expect run_command("compare table curve readings") == CommandResult {
+      stdout: """
+        Tonnes injected, over the converted readings
+        Day (UTC)   Readings  Converted  Uncertain  Outside  Old t  New t  Change t
+        2026-06-01         2          1          0        1  8.715  8.715     0.000
+        Total              2          1          0        1  8.715  8.715     0.000
+
+        Left out of both the old and the new tonnage
+        Day (UTC)   Uncertain m³  Old t  Low t  High t  Outside m³
+        2026-06-01         0.000  0.000  0.000   0.000       2.500
+        Total              0.000  0.000  0.000   0.000       2.500
+
+        Converted with a caution, and included in both tonnages
+        Day (UTC)   Near curve  Mixed cell  Tonnes
+        2026-06-01           0           0   0.000
+        Total                0           0   0.000
+
+        No cell makes a difference.
 
         """,
     }

@@ -2,8 +2,8 @@
 import server/scenarios { CommandResult, run_command }
 import ../listing
 import ../main {
-  curve_header, fine_table, readings_header, table_header, with_critical_table, with_files,
-  with_fine_table, with_small_table,
+  curve_header, fine_table, readings_header, table_header, with_coarse_table, with_critical_table,
+  with_files, with_fine_table, with_small_table, write_readings,
 }
 
 test "convert lists every reading, in order" with scenarios {
@@ -16,6 +16,37 @@ test "convert lists every reading, in order" with scenarios {
         2027-01-01T23:30:00Z,5500.0,15.00,10.000,converted,liquid,840.000,8400.000,
         2027-01-01T10:00:00Z,5150.0,15.00,10.000,uncertain,,,,
         2027-01-02T11:00:00Z,-9999.0,15.00,7.500,outside,,,,
+
+        """,
+    }
+  })
+}
+
+test "an entry on the curve isn't used, and the table includes its edges" with scenarios {
+  with_coarse_table(() => {
+    write_readings("""
+      2026-06-01T00:00:00Z,5500,12.5,10
+      2026-06-01T01:00:00Z,5250,19,10
+      2026-06-01T02:00:00Z,5500,16,10
+      2026-06-01T03:00:00Z,6000,20,10
+      2026-06-01T04:00:00Z,5999.9,19.99,10
+      2026-06-01T05:00:00Z,4000,10,10
+      2026-06-01T06:00:00Z,7000,25,10
+      2026-06-01T07:00:00Z,7000,25.01,10
+      2026-06-01T08:00:00Z,5000,15,10
+      """)
+    expect run_command("convert table curve readings") == CommandResult {
+      stdout: """
+        time,pressure_kpa,temperature_c,volume_m3,status,phase,density_kg_m3,mass_kg,caution
+        2026-06-01T00:00:00Z,5500.0,12.50,10.000,converted,liquid,863.333,8633.330,
+        2026-06-01T01:00:00Z,5250.0,19.00,10.000,converted,gas,141.000,1410.000,
+        2026-06-01T02:00:00Z,5500.0,16.00,10.000,converted,liquid,828.600,8286.000,
+        2026-06-01T03:00:00Z,6000.0,20.00,10.000,converted,liquid,783.000,7830.000,
+        2026-06-01T04:00:00Z,5999.9,19.99,10.000,converted,liquid,783.114,7831.140,
+        2026-06-01T05:00:00Z,4000.0,10.00,10.000,converted,gas,108.000,1080.000,
+        2026-06-01T06:00:00Z,7000.0,25.00,10.000,converted,liquid,743.000,7430.000,
+        2026-06-01T07:00:00Z,7000.0,25.01,10.000,outside,,,,
+        2026-06-01T08:00:00Z,5000.0,15.00,10.000,uncertain,,,,
 
         """,
     }

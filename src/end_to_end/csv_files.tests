@@ -1,7 +1,8 @@
 // How the three files are read: their columns, their rows, and their quotes and line endings.
 import server/scenarios { CommandResult, read_file, run_command, write_file }
 import ../main {
-  expect_refused, readings_header, with_files, with_fine_table, with_small_table, write_readings,
+  expect_refused, readings_header, with_coarse_table, with_files, with_fine_table, with_small_table,
+  write_readings,
 }
 
 test "columns are found by name, in a spreadsheet's export" with scenarios {
@@ -9,6 +10,25 @@ test "columns are found by name, in a spreadsheet's export" with scenarios {
     input = "\u{feff}volume_m3,note, time,temperature_c,pressure_kpa\r\n\r\n"
       + "2,\"a, b\", 2027-01-01T00:00:00Z,5,5500\r\n"
     expect run_command("convert table curve -", input: input).stdout.ends_with(",1805.000,\n")
+  })
+}
+
+test "an export may have a byte-order mark, padding, offsets and no last line ending"
+    with scenarios {
+  input = "\u{feff}volume_m3,quality, time,temperature_c,quality,pressure_kpa\r\n\r\n"
+    + "12.5,\"good, checked\", 2026-06-01T08:00:00+02:00,17.5,ok,5500\r\n"
+    + "12.5,\"good, checked\", 2026-06-01T08:10:00+02:00,17.5,ok,5515\r\n"
+    + "12.5,\"good, checked\", 2026-06-01T08:20:00+02:00,17.5,ok,5515.1"
+  stdout = """
+    time,pressure_kpa,temperature_c,volume_m3,status,phase,density_kg_m3,mass_kg,caution
+    2026-06-01T06:00:00Z,5500.0,17.50,12.500,uncertain,,,,
+    2026-06-01T06:10:00Z,5515.0,17.50,12.500,uncertain,,,,
+    2026-06-01T06:20:00Z,5515.1,17.50,12.500,converted,liquid,811.500,10143.750,
+
+    """
+  with_coarse_table(() => {
+    expect run_command("convert table curve - --temperature-tolerance 1", input: input)
+      == CommandResult { stdout }
   })
 }
 

@@ -2,13 +2,24 @@
 import server/scenarios { CommandResult, run_command, write_file }
 import ../fixtures
 import ../main {
-  curve_header, expect_refused, fine_table, readings_header, sample_curve, sample_table,
-  table_header, with_fine_table, with_sample_table,
+  coarse_table, curve_header, expect_refused, fine_table, readings_header, sample_curve,
+  sample_table, table_header, with_coarse_table, with_fine_table, with_sample_table, write_readings,
 }
 
 test "a table with a missing entry is refused" with scenarios {
   contents = table_header + "4000,0,920\n4000,10,110\n5000,0,930\n"
   expect_refused("table", contents, "the table has no entry for 5000.0 kPa and 10.00 °C")
+}
+
+test "compare prints nothing if an entry is missing from the middle of the table" with scenarios {
+  with_coarse_table(() => {
+    write_file("table", coarse_table.replace("6000,15,840\n", ""))
+    write_readings("2026-06-01T00:00:00Z,6500,12,10\n")
+    expect run_command("compare table curve readings") == CommandResult {
+      exit_code: 1,
+      stderr: "density: table: the table has no entry for 6000.0 kPa and 15.00 °C\n",
+    }
+  })
 }
 
 test "a table that's too small, repeats an entry or could overflow the C code is refused"
@@ -104,4 +115,14 @@ test "a curve that puts an entry on the wrong side is refused" with scenarios {
   )
   contents = curve_header + points.join("\n")
   expect_refused("curve", contents, "the curve makes {problem} kg/m³ there")
+}
+
+test "convert prints nothing if the curve is in bar" with scenarios {
+  problem = "the curve makes 4000.0 kPa and 10.00 °C liquid, but the table has 108.000 kg/m³ there"
+  with_coarse_table(() => {
+    write_file("curve", curve_header + "5,39.5\n10,45\n15,50\n20,57\n25,64\n30,72\n")
+    write_readings("2026-06-01T00:00:00Z,6500,12,10\n")
+    expect run_command("convert table curve readings")
+      == CommandResult { exit_code: 1, stderr: "density: curve: {problem}\n" }
+  })
 }
