@@ -133,16 +133,7 @@ pub fn Lookup.convert(self, point: Point) -> Outcome {
 
 // Whether an entry of this phase has any weight in a reading's density. The reading's own phase
 // doesn't settle that, since a supercritical one's cell may have liquid entries or gas ones.
-// It's here for claims to use.
-pub fn Lookup.draws_on(self, point: Point, phase: Phase) -> Bool {
-  claim never panics
-  claim result
-    == (@convert(point) is :converted(cell, _, _)
-      and @sources(cell, point) is some(chosen)
-      and any i in 0..4 {
-        @corner_phase(cell, i) == phase and blend.weights(cell, point, chosen)[i] > 0
-      })
-
+pub spec fn Lookup.draws_on(self, point: Point, phase: Phase) -> Bool {
   // A liquid or a gas that's converted always draws on entries of its own phase.
   claim if @convert(point) is :converted(_, _, _)
       and phase is :liquid | :gas
@@ -152,13 +143,11 @@ pub fn Lookup.draws_on(self, point: Point, phase: Phase) -> Bool {
 
   claim if result and @convert(point) is :converted(_, density, none) { suits(density, phase) }
 
-  cell = @grid.cell_at(point) else return false
-  chosen = @sources(cell, point) else return false
-  for corner, weight in blend.weights(cell, point, chosen) {
-    if weight > 0 and @corner_phase(cell, corner) == phase { return true }
-  }
-
-  false
+  @convert(point) is :converted(cell, _, _)
+    and @sources(cell, point) is some(chosen)
+    and any i in 0..4 {
+      @corner_phase(cell, i) == phase and blend.weights(cell, point, chosen)[i] > 0
+    }
 }
 
 pub fn Lookup.is_touched(self, cell: Cell) -> Bool { @boundary.touches(cell.region()) }

@@ -53,15 +53,18 @@ test "a failed gauge's reading is outside the table" {
   expect at(5000, Temperature.units(extreme)) == "outside"
 }
 
-fn phases_drawn_on(lookup: Lookup, point: Point) -> List<Phase> {
-  Phase.all.filter(phase => lookup.draws_on(point, phase))
+spec fn draws_on_just(lookup: Lookup, point: Point, phases: [Phase]) -> Bool {
+  every phase in Phase.all { lookup.draws_on(point, phase) == phases.has(phase) }
 }
 
 test "a reading draws on just the entries that it's converted from" {
   lookup = small_lookup()
-  expect phases_drawn_on(lookup, Point(5500, each(5, 15))) == [:liquid]
-  expect phases_drawn_on(lookup, Point(4500, each(15, 30))) == [:gas]
-  expect phases_drawn_on(lookup, Point(each(5150, 100), 15)).is_empty()
+  (point, phases) = each<(Point, List<Phase>)>(
+    (Point(5500, each(5, 15)), [:liquid]),
+    (Point(4500, each(15, 30)), [:gas]),
+    (Point(each(5150, 100), 15), []),
+  )
+  claim draws_on_just(lookup, point, phases)
 }
 
 test "a supercritical reading draws on its cell's liquid entries, if they have any weight" {
@@ -73,8 +76,8 @@ test "a supercritical reading draws on its cell's liquid entries, if they have a
     CurvePoint { temperature: 31, pressure: 5800 },
   ]
   lookup = Lookup(grid, Boundary(points, grid.region()), small_lookup().tolerance)
-  expect phases_drawn_on(lookup, Point(7000, 39.99)) == [:liquid, :supercritical]
-  expect phases_drawn_on(lookup, Point(7000, 40)) == [:supercritical]
+  claim draws_on_just(lookup, Point(7000, 39.99), [:liquid, :supercritical])
+  claim draws_on_just(lookup, Point(7000, 40), [:supercritical])
 }
 
 // Rising numbers that start at 0.
