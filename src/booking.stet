@@ -30,6 +30,8 @@ pub type Status = measured(Density, Caution?) | estimated(Density, SourceTimes) 
 pub data Booking { reading: Reading, status: Status }
 
 pub fn Booking.mass(self) -> Milligrams {
+  claim if @status is :estimated(density, _) { result == @reading.volume.units * density.units }
+
   match @status {
     :measured(density, _) | :estimated(density, _) => mass(@reading.volume, density)
     :unbooked => 0
@@ -47,80 +49,51 @@ pub fn book(lookup: Lookup, series: Series, reach: Reach, method: Method) -> Lis
     }
   }
 
-  // With `lighter`, an estimate is never denser than either of its sources.
-  spec all_sources = find_sources(lookup, series)
+  // An estimate is on the same side of 467.6 kg/m³ as every source that it lists.
   claim every booking in result {
-    every before in all_sources {
-      every after in all_sources {
-        if method is :lighter
-            and booking.status is :estimated(_, _)
-            and are_neighbors(all_sources, before, booking.reading, after) {
-          booking.mass() <= booking.reading.volume.units * min(before.density, after.density).units
-        }
-      }
-    }
+    keeps_to_one_side(find_sources(lookup, series), booking.status)
   }
+
+  sources = find_sources(lookup, series)
+  series.readings.map(reading => {
+    Booking { reading, status: status_of(lookup, sources, reading, reach, method) }
+  })
+}
+
+// What holds of any estimate that's booked, and of the two sources on either side of it.
+pub proof fn estimate_keeps_to_its_sources(
+  lookup: Lookup,
+  series: Series,
+  reach: Reach,
+  method: Method,
+  before: Source,
+  booking: Booking,
+  after: Source,
+) {
+  require book(lookup, series, reach, method).has(booking)
+  require find_sources(lookup, series).has(before) and find_sources(lookup, series).has(after)
+  require are_neighbors(find_sources(lookup, series), before, booking.reading, after)
+
+  // With `lighter`, it's never denser than either of its sources.
+  spec least = min(before.density, after.density)
+  claim if method is :lighter and booking.status is :estimated(density, _) { density <= least }
 
   // With either method, it's no lighter than its lighter source, and no denser than its denser one.
-  claim every booking in result {
-    every before in all_sources {
-      every after in all_sources {
-        if booking.status is :estimated(density, _)
-            and are_neighbors(all_sources, before, booking.reading, after) {
-          min(before.density, after.density) <= density <= max(before.density, after.density)
-        }
-      }
-    }
-  }
+  spec most = max(before.density, after.density)
+  claim if booking.status is :estimated(density, _) { least <= density <= most }
 
-  // An estimate between a liquid reading and a gas one has the gas's own density, and no blend.
-  claim every booking in result {
-    every liquid in all_sources {
-      every gas in all_sources {
-        if booking.status is :estimated(density, _)
-            and lookup.boundary.phase(liquid.reading.point()) is :liquid
-            and lookup.boundary.phase(gas.reading.point()) is :gas
-            and (are_neighbors(all_sources, liquid, booking.reading, gas)
-              or are_neighbors(all_sources, gas, booking.reading, liquid)) {
-          density == gas.density
-        }
-      }
-    }
+  // Between a liquid reading and a gas one, it has the gas's own density, and no blend.
+  spec first = lookup.boundary.phase(before.reading.point())
+  spec second = lookup.boundary.phase(after.reading.point())
+  claim if booking.status is :estimated(density, _) {
+    (if first is :gas and second is :liquid { density == before.density })
+      and if first is :liquid and second is :gas { density == after.density }
   }
 
   // Nor does a line join liquid and gas entries by way of a supercritical source.
-  claim every booking in result {
-    every before in all_sources {
-      every after in all_sources {
-        if booking.status is :estimated(_, :both(_, _))
-            and are_neighbors(all_sources, before, booking.reading, after) {
-          not draw_on_liquid_and_gas(lookup, before, after)
-        }
-      }
-    }
+  claim if booking.status is :estimated(_, :both(_, _)) {
+    not draw_on_liquid_and_gas(lookup, before, after)
   }
-
-  // An estimate is on the same side of 467.6 kg/m³ as every source that it lists.
-  claim every booking in result { keeps_to_one_side(all_sources, booking.status) }
-
-  sources = find_sources(lookup, series)
-  bookings = series.readings.map(reading => {
-    Booking { reading, status: status_of(lookup, sources, reading, reach, method) }
-  })
-
-  prove every booking in bookings {
-    every before in sources {
-      every after in sources {
-        if booking.status is :estimated(density, times)
-            and are_neighbors(sources, before, booking.reading, after)
-            and min(before.density, after.density) < 467.6 < max(before.density, after.density) {
-          times is :one(_) and density == min(before.density, after.density)
-        }
-      }
-    }
-  }
-
-  bookings
 }
 
 // An uncertain reading is estimated from its neighbors, if it has both and they're within reach.
