@@ -1,10 +1,12 @@
 // Adds up the bookings by day. The ledger holds the figures that are printed, already rounded, so
 // that its sums are the ones an auditor would get.
+part ledger_rules
+
 import ./booking { Booking, Method, Reach, book }
 import ./calendar { Calendar, Day }
 import ./lookup { Lookup }
 import ./reading { Reading }
-import ./series { Series, is_in_order }
+import ./series { Row, Series, is_in_order }
 import ./units { Kilograms, Liters, Milligrams }
 
 pub data Line {
@@ -160,83 +162,6 @@ fn line_for(calendar: Calendar, bookings: [Booking]) -> Line {
     measured_mass: rounded(measured.sum(booking => booking.mass())),
     estimated_mass: rounded(estimated.sum(booking => booking.mass())),
     unbooked_volume: unbooked.sum(booking => Liters(booking.reading.volume.units)),
-  }
-}
-
-// They're for the same readings, and the same ones are estimated.
-pub spec fn differ_only_in_estimates(a: [Booking], b: [Booking]) -> Bool {
-  a.size == b.size and every i in 0..a.size {
-    a[i].reading == b[i].reading
-      and (a[i].status == b[i].status
-        or (a[i].status, b[i].status) is (:estimated(_, _), :estimated(_, _)))
-  }
-}
-
-pub spec fn differ_only_in_estimated_mass(one: Ledger, other: Ledger) -> Bool {
-  one.first_day == other.first_day
-    and one.days.size == other.days.size
-    and every offset, line in one.days {
-      other.days[offset] == Line { ..line, estimated_mass: other.days[offset].estimated_mass }
-    }
-}
-
-pub proof fn estimates_change_only_their_mass(
-  calendar: Calendar,
-  a: [Booking],
-  b: [Booking],
-  repeats: [Reading],
-) {
-  require differ_only_in_estimates(a, b)
-  require is_in_order(a.map(booking => booking.reading))
-    and is_in_order(b.map(booking => booking.reading))
-
-  claim if Ledger(calendar, a, repeats) returns one and Ledger(calendar, b, repeats) returns other {
-    differ_only_in_estimated_mass(one, other)
-  }
-
-  if Ledger(calendar, a, repeats) returns one and Ledger(calendar, b, repeats) returns other {
-    prove every offset, line in one.days {
-      other.days[offset] == Line { ..line, estimated_mass: other.days[offset].estimated_mass }
-    } by {
-      day = one.first_day + offset
-      of_a = a.filter(booking => calendar.day(booking.reading.time) == day)
-      of_b = b.filter(booking => calendar.day(booking.reading.time) == day)
-      days_differ_only_in_estimates(calendar, a, b, day)
-      lines_are_alike(calendar, of_a, of_b)
-    }
-  }
-}
-
-proof fn lines_are_alike(calendar: Calendar, a: [Booking], b: [Booking]) {
-  require differ_only_in_estimates(a, b)
-
-  claim line_for(calendar, b)
-    == Line { ..line_for(calendar, a), estimated_mass: line_for(calendar, b).estimated_mass }
-
-  prove every slot: Int {
-    a.any(booking => calendar.slot(booking.reading.time) == slot)
-      == b.any(booking => calendar.slot(booking.reading.time) == slot)
-  }
-
-  prove empty_slots(calendar, a) == empty_slots(calendar, b)
-  prove line_for(calendar, a).measured == line_for(calendar, b).measured
-  prove line_for(calendar, a).estimated == line_for(calendar, b).estimated
-  prove line_for(calendar, a).unbooked == line_for(calendar, b).unbooked
-  prove line_for(calendar, a).cautioned == line_for(calendar, b).cautioned
-  prove line_for(calendar, a).unbooked_volume == line_for(calendar, b).unbooked_volume
-  prove line_for(calendar, a).measured_mass == line_for(calendar, b).measured_mass
-}
-
-proof fn days_differ_only_in_estimates(calendar: Calendar, a: [Booking], b: [Booking], day: Day) {
-  require differ_only_in_estimates(a, b)
-
-  claim differ_only_in_estimates(
-    a.filter(booking => calendar.day(booking.reading.time) == day),
-    b.filter(booking => calendar.day(booking.reading.time) == day),
-  )
-
-  if a.size > 0 {
-    days_differ_only_in_estimates(calendar, a[..a.size - 1], b[..b.size - 1], day)
   }
 }
 

@@ -1,11 +1,6 @@
 // What holds of the whole ledger, from the rows that were read to the figures that are printed.
-import ./booking { Method, Reach, book }
-import ./calendar { Calendar }
-import ./ledger {
-  Ledger, Line, differ_only_in_estimated_mass, estimates_change_only_their_mass, ledger_for,
-}
-import ./lookup { Lookup }
-import ./series { Row, Series }
+// README.md relies on the public proofs, which come first. The steps toward them are at the end.
+part of ledger
 
 pub proof fn every_row_is_counted_once(
   lookup: Lookup,
@@ -44,24 +39,6 @@ pub proof fn every_row_is_counted_once(
 
     prove ledger.days.sum(line => line.measured + line.estimated + line.unbooked)
       == ledger.total().measured + ledger.total().estimated + ledger.total().unbooked
-  }
-}
-
-proof fn days_add_up<T: Exact>(
-  items: [T],
-  day_of: fn(T) -> Int,
-  first_day: Int,
-  days: [Line],
-  figure: fn(Line) -> Int,
-) {
-  require every offset, line in days {
-    figure(line) == items.count(item => day_of(item) == first_day + offset)
-  }
-
-  claim days.sum(figure) == items.count(item => first_day <= day_of(item) < first_day + days.size)
-
-  if days.size > 0 {
-    days_add_up(items, day_of, first_day, days[..days.size - 1], figure)
   }
 }
 
@@ -123,22 +100,6 @@ pub spec fn have_same_readings(a: [Row], b: [Row]) -> Bool {
     and every row in b { a.any(other => other.reading == row.reading) }
 }
 
-proof fn same_readings(a: List<Row>, b: List<Row>) {
-  require have_same_readings(a, b)
-
-  claim if Series(a) returns first and Series(b) returns second {
-    identical(first.readings, second.readings)
-  }
-
-  if Series(a) returns first and Series(b) returns second {
-    same_members_sorted(
-      first.readings,
-      second.readings,
-      (x, y) => x.nanoseconds() < y.nanoseconds(),
-    )
-  }
-}
-
 // `booked_t` follows from the estimated mass.
 pub proof fn method_changes_only_estimated_mass(
   lookup: Lookup,
@@ -159,5 +120,118 @@ pub proof fn method_changes_only_estimated_mass(
     estimates_change_only_their_mass(calendar, a, b, series.repeats)
     prove differ_only_in_estimated_mass(one, other)
     prove one.days.sum(day => day.measured_mass) == other.days.sum(day => day.measured_mass)
+  }
+}
+
+pub spec fn differ_only_in_estimated_mass(one: Ledger, other: Ledger) -> Bool {
+  one.first_day == other.first_day
+    and one.days.size == other.days.size
+    and every offset, line in one.days {
+      other.days[offset] == Line { ..line, estimated_mass: other.days[offset].estimated_mass }
+    }
+}
+
+// The rest are only steps, and may be changed or dropped so long as the proofs above still pass.
+
+// They're for the same readings, and the same ones are estimated.
+spec fn differ_only_in_estimates(a: [Booking], b: [Booking]) -> Bool {
+  a.size == b.size and every i in 0..a.size {
+    a[i].reading == b[i].reading
+      and (a[i].status == b[i].status
+        or (a[i].status, b[i].status) is (:estimated(_, _), :estimated(_, _)))
+  }
+}
+
+proof fn estimates_change_only_their_mass(
+  calendar: Calendar,
+  a: [Booking],
+  b: [Booking],
+  repeats: [Reading],
+) {
+  require differ_only_in_estimates(a, b)
+  require is_in_order(a.map(booking => booking.reading))
+    and is_in_order(b.map(booking => booking.reading))
+
+  claim if Ledger(calendar, a, repeats) returns one and Ledger(calendar, b, repeats) returns other {
+    differ_only_in_estimated_mass(one, other)
+  }
+
+  if Ledger(calendar, a, repeats) returns one and Ledger(calendar, b, repeats) returns other {
+    prove every offset, line in one.days {
+      other.days[offset] == Line { ..line, estimated_mass: other.days[offset].estimated_mass }
+    } by {
+      day = one.first_day + offset
+      of_a = a.filter(booking => calendar.day(booking.reading.time) == day)
+      of_b = b.filter(booking => calendar.day(booking.reading.time) == day)
+      days_differ_only_in_estimates(calendar, a, b, day)
+      lines_are_alike(calendar, of_a, of_b)
+    }
+  }
+}
+
+proof fn lines_are_alike(calendar: Calendar, a: [Booking], b: [Booking]) {
+  require differ_only_in_estimates(a, b)
+
+  claim line_for(calendar, b)
+    == Line { ..line_for(calendar, a), estimated_mass: line_for(calendar, b).estimated_mass }
+
+  prove every slot: Int {
+    a.any(booking => calendar.slot(booking.reading.time) == slot)
+      == b.any(booking => calendar.slot(booking.reading.time) == slot)
+  }
+
+  prove empty_slots(calendar, a) == empty_slots(calendar, b)
+  prove line_for(calendar, a).measured == line_for(calendar, b).measured
+  prove line_for(calendar, a).estimated == line_for(calendar, b).estimated
+  prove line_for(calendar, a).unbooked == line_for(calendar, b).unbooked
+  prove line_for(calendar, a).cautioned == line_for(calendar, b).cautioned
+  prove line_for(calendar, a).unbooked_volume == line_for(calendar, b).unbooked_volume
+  prove line_for(calendar, a).measured_mass == line_for(calendar, b).measured_mass
+}
+
+proof fn days_differ_only_in_estimates(calendar: Calendar, a: [Booking], b: [Booking], day: Day) {
+  require differ_only_in_estimates(a, b)
+
+  claim differ_only_in_estimates(
+    a.filter(booking => calendar.day(booking.reading.time) == day),
+    b.filter(booking => calendar.day(booking.reading.time) == day),
+  )
+
+  if a.size > 0 {
+    days_differ_only_in_estimates(calendar, a[..a.size - 1], b[..b.size - 1], day)
+  }
+}
+
+proof fn days_add_up<T: Exact>(
+  items: [T],
+  day_of: fn(T) -> Int,
+  first_day: Int,
+  days: [Line],
+  figure: fn(Line) -> Int,
+) {
+  require every offset, line in days {
+    figure(line) == items.count(item => day_of(item) == first_day + offset)
+  }
+
+  claim days.sum(figure) == items.count(item => first_day <= day_of(item) < first_day + days.size)
+
+  if days.size > 0 {
+    days_add_up(items, day_of, first_day, days[..days.size - 1], figure)
+  }
+}
+
+proof fn same_readings(a: List<Row>, b: List<Row>) {
+  require have_same_readings(a, b)
+
+  claim if Series(a) returns first and Series(b) returns second {
+    identical(first.readings, second.readings)
+  }
+
+  if Series(a) returns first and Series(b) returns second {
+    same_members_sorted(
+      first.readings,
+      second.readings,
+      (x, y) => x.nanoseconds() < y.nanoseconds(),
+    )
   }
 }
