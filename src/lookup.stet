@@ -1,4 +1,6 @@
 // The new density lookup, which keeps to one side of the boundary.
+part lookup_rules, lookup_steps
+
 import ./blend { Chosen, all_corners }
 import ./boundary { Boundary, Phase, critical_density }
 import ./grid { Cell, CellId, Grid }
@@ -31,6 +33,8 @@ pub type Lookup {
 }
   claim agree(@grid, @boundary)
   claim @boundary.covers(@grid.region())
+  // The lookup doesn't need this. It's here to prove that no curve with a gap is ever used. On
+  // Boundary, it would also narrow the real boundaries that `survives_gauge_error` covers.
   claim @boundary.has_no_gap()
 
 // No entry that the curve calls gas has a liquid's density, nor the reverse.
@@ -48,6 +52,11 @@ pub spec fn agree(grid: Grid, curve: Boundary) -> Bool {
 // 467.6 kg/m³ is carbon dioxide's critical density. It's repeated here to check the code's figure.
 pub spec fn suits(density: Density, phase: Phase) -> Bool {
   not (phase is :liquid and density <= 467.6) and not (phase is :gas and density >= 467.6)
+}
+
+// The entry is on the other side of the curve from the reading, or right on it.
+spec fn clashes(reading: Phase, entry: Phase) -> Bool {
+  (reading, entry) is (:liquid, :gas) | (:gas, :liquid) | (_, :saturated)
 }
 
 // An entry whose density belongs on the other side of the curve.
@@ -131,25 +140,6 @@ pub fn Lookup.convert(self, point: Point) -> Outcome {
   :converted(cell, blend.blend(cell, point, chosen), @caution(cell, point))
 }
 
-// Whether an entry of this phase has any weight in a reading's density. The reading's own phase
-// doesn't settle that, since a supercritical one's cell may have liquid entries or gas ones.
-pub spec fn Lookup.draws_on(self, point: Point, phase: Phase) -> Bool {
-  // A liquid or a gas that's converted always draws on entries of its own phase.
-  claim if @convert(point) is :converted(_, _, _)
-      and phase is :liquid | :gas
-      and @boundary.phase(point) == phase {
-    result
-  }
-
-  claim if result and @convert(point) is :converted(_, density, none) { suits(density, phase) }
-
-  @convert(point) is :converted(cell, _, _)
-    and @sources(cell, point) is some(chosen)
-    and any i in 0..4 {
-      @corner_phase(cell, i) == phase and blend.weights(cell, point, chosen)[i] > 0
-    }
-}
-
 pub fn Lookup.is_touched(self, cell: Cell) -> Bool { @boundary.touches(cell.region()) }
 
 // This is only asked in a touched cell. A supercritical reading there is beside the critical point,
@@ -231,106 +221,4 @@ fn Lookup.sources(self, cell: Cell, point: Point) -> Chosen? {
   var chosen: Chosen = [false; 4]
   for corner in 0..4 { chosen[corner] = @corner_phase(cell, corner) == phase }
   chosen
-}
-
-proof fn corners_suit(lookup: Lookup, id: CellId) {
-  require id.row < lookup.grid.pressures.size - 1 and id.column < lookup.grid.temperatures.size - 1
-
-  spec cell = lookup.grid.cell(id)
-  claim every i in 0..4 { suits(cell.densities[i], lookup.corner_phase(cell, i)) }
-}
-
-// One of the table's cells is called touched exactly when the curve meets it.
-pub proof fn touched_means_met(lookup: Lookup, id: CellId) {
-  require id.row < lookup.grid.pressures.size - 1 and id.column < lookup.grid.temperatures.size - 1
-
-  spec cell = lookup.grid.cell(id)
-  claim lookup.is_touched(cell) == lookup.boundary.meets(cell.region())
-
-  // No cell is colder than the table, and so none is colder than the curve.
-  prove lookup.grid.temperatures[0] <= lookup.grid.temperatures[id.column + 1]
-  boundary.touches_means_meets(lookup.boundary, cell.region())
-}
-
-// A reading in the table is too close to call exactly when errors within the tolerances could put
-// it on the curve, or past an end where the boundary might go on, or when it's supercritical.
-pub proof fn too_close_means_within_tolerance(lookup: Lookup, point: Point) {
-  require lookup.grid.region().holds(point)
-
-  spec possible = lookup.tolerance.around(point)
-  claim lookup.is_too_close(point)
-    == (lookup.boundary.might_meet(possible) or lookup.boundary.phase(point) is :supercritical)
-
-  boundary.touches_means_meets(lookup.boundary, possible)
-}
-
-// A reading in an untouched cell gets the first caution that applies, and no other reading gets
-// one.
-pub proof fn cautions_are_exact(lookup: Lookup, point: Point) {
-  spec is_near = lookup.boundary.might_meet(lookup.tolerance.around(point))
-  claim if lookup.convert(point) is :converted(cell, _, caution) {
-    (caution is some(:near_curve)) == (not lookup.is_touched(cell) and is_near)
-      and (caution is some(:mixed_cell))
-        == (not lookup.is_touched(cell) and not is_near and spans_critical_density(cell))
-  }
-
-  if lookup.grid.region().holds(point) {
-    boundary.touches_means_meets(lookup.boundary, lookup.tolerance.around(point))
-  }
-}
-
-spec fn spans_critical_density(cell: Cell) -> Bool {
-  [a, b, c, d] = cell.densities
-  min(min(a, b), min(c, d)) <= 467.6 <= max(max(a, b), max(c, d))
-}
-
-// If a reading is converted without `near_curve`, no error within the tolerances could have put it
-// on the wrong side, however the real boundary goes on past the ends of the curve that was given.
-pub proof fn survives_gauge_error(
-  lookup: Lookup,
-  real: Boundary,
-  skipped: Int,
-  measured: Point,
-  actual: Point,
-) {
-  require real.extends(lookup.boundary, skipped)
-  require (actual.pressure - measured.pressure).abs() <= lookup.tolerance.pressure
-  require (actual.temperature - measured.temperature).abs() <= lookup.tolerance.temperature
-
-  claim if lookup.convert(measured) is :converted(_, _, caution)
-      and caution is not some(:near_curve) {
-    not clashes(lookup.boundary.phase(measured), real.phase(actual))
-  }
-
-  if lookup.grid.region().holds(measured) and not lookup.is_near_curve(measured) {
-    possible = lookup.tolerance.around(measured)
-    boundary.untouched_is_unmixed(lookup.boundary, possible, measured, actual)
-    boundary.untouched_is_unmixed(lookup.boundary, possible, actual, measured)
-    boundary.extending_keeps_phase(lookup.boundary, real, skipped, possible, actual)
-  }
-}
-
-spec fn clashes(reading: Phase, entry: Phase) -> Bool {
-  (reading, entry) is (:liquid, :gas) | (:gas, :liquid) | (_, :saturated)
-}
-
-// Of the corners that have any weight, the one farthest toward liquid is liquid if the point is,
-// and likewise for gas.
-proof fn has_a_like_corner(lookup: Lookup, cell: Cell, point: Point) {
-  require cell.region().holds(point) and lookup.boundary.phase(point) is :liquid | :gas
-
-  claim any i in 0..4 {
-    lookup.corner_phase(cell, i) == lookup.boundary.phase(point)
-      and blend.weights(cell, point, all_corners)[i] > 0
-  }
-
-  if lookup.boundary.phase(point) is :liquid {
-    row = if point.pressure == cell.low { 0 } else { 1 }
-    column = if point.temperature == cell.hot { 1 } else { 0 }
-    boundary.stays_above(lookup.boundary, point, cell.corners()[2 * row + column].point())
-  } else {
-    row = if point.pressure == cell.high { 1 } else { 0 }
-    column = if point.temperature == cell.cold { 0 } else { 1 }
-    boundary.stays_above(lookup.boundary, cell.corners()[2 * row + column].point(), point)
-  }
 }
