@@ -1,5 +1,5 @@
 import ./fixtures { reading_at, second, small_lookup }
-import ./series { Row }
+import ./series { FileRow }
 
 const minute = 60 * second
 
@@ -13,7 +13,7 @@ fn taken_from(source: Reading, density: Density) -> Status {
 }
 
 fn statuses(readings: [Reading], reach: Reach, method: Method = :lighter) -> List<Status> {
-  series = Series(readings.map(reading => Row { line: 0, reading }))
+  series = Series(readings.map(reading => FileRow { line: 0, reading }))
   book(small_lookup(), series, reach, method).map(booking => booking.status)
 }
 

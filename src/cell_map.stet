@@ -1,6 +1,6 @@
 // Shows which of the table's cells the differences come from.
 import ./comparison { Comparison }
-import ./figures { Row, signed_tonnes, tonnes }
+import ./figures { ReportRow, signed_tonnes, tonnes }
 import ./grid { CellId, Grid }
 import ./lookup { Lookup }
 
@@ -30,7 +30,7 @@ spec fn change_in(comparison: Comparison, id: CellId) -> Int {
 }
 
 fn ranking(grid: Grid, comparison: Comparison, ranked: [CellId]) -> Text {
-  var rows: List<Row> = [
+  var rows: List<ReportRow> = [
     ("Cell", ["kPa", "°C", "Converted", "Uncertain", "Old t", "New t", "Change t"]),
   ]
   for rank, id in ranked {
@@ -69,7 +69,9 @@ fn draw(lookup: Lookup, ranked: [CellId]) -> Text {
 
   rows = Set.of(marks.map((id, _) => id.row)).keys().sorted()
   columns = Set.of(marks.map((id, _) => id.column)).keys().sorted()
-  var lines: List<Row> = [("kPa \\ °C", columns.map(column => span(grid.temperatures, column)))]
+  var lines: List<ReportRow> = [
+    ("kPa \\ °C", columns.map(column => span(grid.temperatures, column))),
+  ]
   for row in reverse rows {
     line: List<Text> = columns.map(column => marks.get(CellId { row, column }) else ".")
     lines.push((span(grid.pressures, row), line))

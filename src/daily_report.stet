@@ -40,7 +40,7 @@ pub fn cautioned(comparison: Comparison) -> Text {
 }
 
 fn by_day(comparison: Comparison, headings: [Text], columns: fn(Totals) -> List<Text>) -> Text {
-  var rows: List<figures.Row> = [("Day (UTC)", copy headings)]
+  var rows: List<figures.ReportRow> = [("Day (UTC)", copy headings)]
   for date in comparison.days.keys().sorted() {
     rows.push(("{date}", columns(comparison.days[date])))
   }

@@ -28,9 +28,9 @@ expect signed_tonnes(0) == "0.000"
 expect signed_tonnes(-1) == "-0.000"
 
 // A row of a table: its label, and then its figures.
-pub type Row = (Text, List<Text>)
+pub type ReportRow = (Text, List<Text>)
 
-pub fn tabulate(rows: [Row]) -> Text {
+pub fn tabulate(rows: [ReportRow]) -> Text {
   require not rows.is_empty()
 
   var alignments = List.filled(rows[0].1.size + 1, unicode.Align.right)

@@ -6,7 +6,7 @@ import ./boundary { Boundary, CurvePoint, CurveProblem }
 import ./grid { Entry, Grid, GridProblem }
 import ./lookup { Lookup, Tolerance }
 import ./reading { Reading }
-import ./series { Row, Series }
+import ./series { FileRow, Series }
 import ./volume_limit { VolumeLimit }
 
 pub data BadInput { file: Text, problem: Text }
@@ -37,12 +37,12 @@ pub fn read_series(file: cli.FileOrDash, limit: VolumeLimit) -> Series {
 
   input = io.reader_or_stdin(file.path())
   name = copy input.name
-  var rows = List<Row>()
+  var rows = List<FileRow>()
   each_row(input, limit, row => rows.push(row))
   Series(rows) catch e { fail BadInput { file: name, problem: "{e}" } }
 }
 
-fn each_row<E>(take input: io.Reader, limit: VolumeLimit, handle: fn(Row) fails E) {
+fn each_row<E>(take input: io.Reader, limit: VolumeLimit, handle: fn(FileRow) fails E) {
   name = copy input.name
   each_record(input, (reading: Reading, line: Int) => {
     if reading.volume > limit.volume {
@@ -50,7 +50,7 @@ fn each_row<E>(take input: io.Reader, limit: VolumeLimit, handle: fn(Row) fails 
       fail BadInput { file: name, problem }
     }
 
-    handle(Row { line, reading })
+    handle(FileRow { line, reading })
   })
 }
 

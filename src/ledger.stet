@@ -6,7 +6,7 @@ import ./booking { Booking, Method, Reach, book }
 import ./calendar { Calendar, Day }
 import ./lookup { Lookup }
 import ./reading { Reading }
-import ./series { Row, Series, is_in_order }
+import ./series { FileRow, Series, is_in_order }
 import ./units { Kilograms, Liters, Milligrams }
 
 pub data Line {

@@ -4,7 +4,7 @@ part of ledger
 
 pub proof fn every_row_is_counted_once(
   lookup: Lookup,
-  rows: List<Row>,
+  rows: List<FileRow>,
   reach: Reach,
   method: Method,
   calendar: Calendar,
@@ -45,8 +45,8 @@ pub proof fn every_row_is_counted_once(
 // The rows' line numbers may differ too.
 pub proof fn order_is_ignored(
   lookup: Lookup,
-  a: List<Row>,
-  b: List<Row>,
+  a: List<FileRow>,
+  b: List<FileRow>,
   reach: Reach,
   method: Method,
   calendar: Calendar,
@@ -66,8 +66,8 @@ pub proof fn order_is_ignored(
 
 pub proof fn repeating_changes_only_repeats(
   lookup: Lookup,
-  a: List<Row>,
-  b: List<Row>,
+  a: List<FileRow>,
+  b: List<FileRow>,
   reach: Reach,
   method: Method,
   calendar: Calendar,
@@ -88,14 +88,14 @@ pub proof fn repeating_changes_only_repeats(
 }
 
 // Nor does either change whether the rows are refused.
-pub proof fn refusal_is_the_same(a: List<Row>, b: List<Row>) {
+pub proof fn refusal_is_the_same(a: List<FileRow>, b: List<FileRow>) {
   require have_same_readings(a, b)
 
   claim (Series(a) succeeds) == (Series(b) succeeds)
 }
 
 // Each may be there any number of times, and in any order.
-pub spec fn have_same_readings(a: [Row], b: [Row]) -> Bool {
+pub spec fn have_same_readings(a: [FileRow], b: [FileRow]) -> Bool {
   (every row in a { b.any(other => other.reading == row.reading) })
     and every row in b { a.any(other => other.reading == row.reading) }
 }
@@ -220,7 +220,7 @@ proof fn days_add_up<T: Exact>(
   }
 }
 
-proof fn same_readings(a: List<Row>, b: List<Row>) {
+proof fn same_readings(a: List<FileRow>, b: List<FileRow>) {
   require have_same_readings(a, b)
 
   claim if Series(a) returns first and Series(b) returns second {

@@ -100,10 +100,10 @@ pub fn Lookup.convert(self, point: Point) -> Outcome {
   claim never panics
   claim (result is :outside) == not @grid.region().holds(point)
 
-  // A density is always a blend of the sources in the reading's own cell.
+  // A density is always a blend of the chosen entries of the reading's own cell.
   claim if result is :converted(cell, density, _) {
     @grid.cell_at(point) == cell
-      and @sources(cell, point) is some(chosen)
+      and @chosen_entries(cell, point) is some(chosen)
       and density == blend.blend(cell, point, chosen)
   }
 
@@ -119,7 +119,8 @@ pub fn Lookup.convert(self, point: Point) -> Outcome {
 
   // Such a density is never exactly 467.6 kg/m³, and it suits the phase of each entry that it uses.
   claim if result is :converted(_, density, none) { density != 467.6 }
-  claim if result is :converted(cell, density, none) and @sources(cell, point) is some(chosen) {
+  claim if result is :converted(cell, density, none)
+      and @chosen_entries(cell, point) is some(chosen) {
     every i in 0..4 {
       if chosen[i] { suits(density, @corner_phase(cell, i)) }
     }
@@ -135,7 +136,7 @@ pub fn Lookup.convert(self, point: Point) -> Outcome {
   claim if result is :uncertain(cell) { @grid.cell_at(point) == cell }
 
   cell = @grid.cell_at(point) else return :outside
-  chosen = @sources(cell, point) else return :uncertain(cell)
+  chosen = @chosen_entries(cell, point) else return :uncertain(cell)
   proof corners_suit(self, cell.id)
   :converted(cell, blend.blend(cell, point, chosen), @caution(cell, point))
 }
@@ -170,8 +171,8 @@ fn Lookup.corner_phase(self, cell: Cell, corner: Int) -> Phase {
   @boundary.phase(cell.corners()[corner].point())
 }
 
-// Chooses the entries that a reading's density comes from, or none if it's too close to call.
-fn Lookup.sources(self, cell: Cell, point: Point) -> Chosen? {
+// The entries that a reading's density comes from, or none if it's too close to call.
+fn Lookup.chosen_entries(self, cell: Cell, point: Point) -> Chosen? {
   require cell.region().holds(point)
 
   claim (result is none) == (@is_touched(cell) and @is_too_close(point))

@@ -86,7 +86,7 @@ pub spec fn Lookup.draws_on(self, point: Point, phase: Phase) -> Bool {
   claim if result and @convert(point) is :converted(_, density, none) { suits(density, phase) }
 
   @convert(point) is :converted(cell, _, _)
-    and @sources(cell, point) is some(chosen)
+    and @chosen_entries(cell, point) is some(chosen)
     and any i in 0..4 {
       @corner_phase(cell, i) == phase and blend.weights(cell, point, chosen)[i] > 0
     }

@@ -36,21 +36,22 @@ claim never uses units.mass except [listing.row, Comparison.add, booking.Booking
 
 spec fn is_within_limit(reading: Reading) -> Bool {
   any cli.read<Command>(_, _, _, _, _) returned command {
-    command is :book(files, _) | :compare(files) | :convert(files)
-      and reading.volume <= files.max_volume.volume
+    command is :book(common, _) | :compare(common) | :convert(common)
+      and reading.volume <= common.max_volume.volume
   }
 }
 
 // Turns metered volumes of carbon dioxide into mass, without blending liquid and gas densities.
 type Command =
-  | book(Files, Book)  // print a ledger of each day's tonnage for one meter, as CSV
-  | compare(Files)     // compare daily tonnage with the old lookup's, and map the cells responsible
-  | convert(Files)     // list each reading with its status, density and mass, as CSV
-  | sample(Sample)     // print made-up readings, one for every ten minutes
+  | book(Common, Book)  // print a ledger of each day's tonnage for one meter, as CSV
+  | compare(Common)  // compare daily tonnage with the old lookup's, and map the cells responsible
+  | convert(Common)  // list each reading with its status, density and mass, as CSV
+  | sample(Sample)  // print made-up readings, one for every ten minutes
 
 Command is cli.Cli
 
-data Files {
+// The arguments that `book`, `compare` and `convert` have in common.
+data Common {
   densities: cli.File,  // CSV of pressure_kpa, temperature_c and density_kg_m3
   boundary: cli.File,  // CSV of temperature_c and pressure_kpa, up to the critical point
   readings: cli.FileOrDash,  // CSV of time, pressure_kpa, temperature_c and volume_m3, or -
@@ -59,7 +60,7 @@ data Files {
   max_volume: VolumeLimit = VolumeLimit { volume: 5000 },  // a larger volume stops the run
 }
 
-Files is cli.Cli {
+Common is cli.Cli {
   densities as "TABLE",
   boundary as "BOUNDARY",
   readings as "READINGS",
@@ -88,14 +89,14 @@ data Sample {
   seed: u64 = 1,           // the same seed gives the same readings
 }
 
-fn Files.read_lookup(self) -> Lookup {
+fn Common.read_lookup(self) -> Lookup {
   tolerance = Tolerance { pressure: @pressure_tolerance, temperature: @temperature_tolerance }
   inputs.read_lookup(@densities, @boundary, tolerance)
 }
 
-fn book(files: Files, options: Book) {
-  lookup = files.read_lookup()
-  series = inputs.read_series(files.readings, files.max_volume)
+fn book(common: Common, options: Book) {
+  lookup = common.read_lookup()
+  series = inputs.read_series(common.readings, common.max_volume)
   calendar = Calendar { start: options.day_start, interval: options.interval }
   io.with_stdout(print => {
     if options.estimates {
@@ -108,11 +109,11 @@ fn book(files: Files, options: Book) {
   })
 }
 
-fn compare(files: Files) {
-  lookup = files.read_lookup()
+fn compare(common: Common) {
+  lookup = common.read_lookup()
   old_table = OldTable(lookup.grid)
   var comparison = Comparison()
-  inputs.each_reading(files.readings, files.max_volume, reading => {
+  inputs.each_reading(common.readings, common.max_volume, reading => {
     comparison.add(lookup, reading, old_table.density_at(reading.point()))
   })
 
@@ -125,13 +126,13 @@ fn compare(files: Files) {
   io.with_stdout(print => print(sections.join("\n")))
 }
 
-fn convert(files: Files) {
-  lookup = files.read_lookup()
+fn convert(common: Common) {
+  lookup = common.read_lookup()
   io.with_stdout(print => {
     print(listing.header)
     inputs.each_reading(
-      files.readings,
-      files.max_volume,
+      common.readings,
+      common.max_volume,
       reading => print(listing.row(lookup, reading)),
     )
   })
@@ -155,9 +156,9 @@ fn run() -> u8 {
   }
 
   match command {
-    :book(files, options) => book(files, options)
-    :compare(files) => compare(files)
-    :convert(files) => convert(files)
+    :book(common, options) => book(common, options)
+    :compare(common) => compare(common)
+    :convert(common) => convert(common)
     :sample(sample) => print_sample(sample)
   }
 

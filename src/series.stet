@@ -4,7 +4,7 @@ import ./reading { Reading }
 const least_gap = 1_000_000_000  // nanoseconds
 
 // A reading, and the line of the file that it's on.
-pub data Row { line: Int, reading: Reading }
+pub data FileRow { line: Int, reading: Reading }
 
 pub type Series { pub readonly readings: List<Reading>, pub readonly repeats: List<Reading> }
   claim is_in_order(@readings)
@@ -28,7 +28,7 @@ pub spec fn are_a_second_apart(readings: [Reading]) -> Bool {
 
 // Two rows that give different figures for one moment, or two moments that are less than a second
 // apart, as overlapping exports have if their clocks differ.
-pub data Conflict { first: Row, second: Row }
+pub data Conflict { first: FileRow, second: FileRow }
 
 pub Conflict is Shown {
   fn text(self) -> Text {
@@ -47,7 +47,7 @@ spec fn conflict(a: Reading, b: Reading) -> Bool {
   }
 }
 
-pub fn Series.new(take rows: List<Row>) -> Series {
+pub fn Series.new(take rows: List<FileRow>) -> Series {
   // Each row becomes either a reading or a repeat.
   claim if succeeds {
     is_permutation(result.readings + result.repeats, (old rows).map(row => row.reading))

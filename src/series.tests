@@ -1,7 +1,7 @@
 import ./fixtures { reading_at, second }
 
-fn numbered(readings: [Reading]) -> List<Row> {
-  List.filled_by(readings.size, at => Row { line: at + 2, reading: readings[at] })
+fn numbered(readings: [Reading]) -> List<FileRow> {
+  List.filled_by(readings.size, at => FileRow { line: at + 2, reading: readings[at] })
 }
 
 test "rows are put in order, and a second is enough to tell two apart" {
@@ -18,8 +18,8 @@ test "rows for one moment conflict if any figure differs" {
     Reading { ..usual, volume: 1.001 },
   )
   expect Series(numbered([usual, usual, reading_at(-second, 5500), odd])) fails Conflict {
-    first: Row { line: 3, .. },
-    second: Row { line: 5, .. },
+    first: FileRow { line: 3, .. },
+    second: FileRow { line: 5, .. },
   }
 }
 
