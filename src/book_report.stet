@@ -3,7 +3,7 @@ import io
 import ./booking { Booking }
 import ./calendar { Calendar, day_name }
 import ./figures { cubic_meters, kilograms, whole_kilograms_as_tonnes }
-import ./ledger { Ledger, Line }
+import ./ledger { Ledger, Tally }
 import ./reading { Reading }
 
 const ledger_header = "day,measured,estimated,unbooked,repeats,cautioned,missing,"
@@ -11,22 +11,25 @@ const ledger_header = "day,measured,estimated,unbooked,repeats,cautioned,missing
 
 pub fn print_ledger(ledger: Ledger, print: fn([u8]) fails io.Error) {
   print(ledger_header)
-  for offset, line in ledger.days { print(ledger_row(day_name(ledger.first_day + offset), line)) }
+  for offset, tally in ledger.days {
+    print(ledger_row(day_name(ledger.first_day + offset), tally))
+  }
+
   print(ledger_row("total", ledger.total()))
 }
 
-fn ledger_row(label: Str, line: Line) -> Text {
+fn ledger_row(label: Str, tally: Tally) -> Text {
   counts = [
-    line.measured,
-    line.estimated,
-    line.unbooked,
-    line.repeats,
-    line.cautioned,
-    line.missing,
+    tally.measured,
+    tally.estimated,
+    tally.unbooked,
+    tally.repeats,
+    tally.cautioned,
+    tally.missing,
   ]
-  masses = [line.measured_mass, line.estimated_mass, line.booked_mass()]
+  masses = [tally.measured_mass, tally.estimated_mass, tally.booked_mass()]
   cells = counts.map(count => "{count}") + masses.map(mass => whole_kilograms_as_tonnes(mass))
-  "{label},{cells.join(",")},{cubic_meters(line.unbooked_volume)}\n"
+  "{label},{cells.join(",")},{cubic_meters(tally.unbooked_volume)}\n"
 }
 
 pub fn print_estimates(calendar: Calendar, bookings: [Booking], print: fn([u8]) fails io.Error) {

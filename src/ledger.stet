@@ -9,7 +9,8 @@ import ./reading { Reading }
 import ./series { FileRow, Series, is_in_order }
 import ./units { Kilograms, Liters, Milligrams }
 
-pub data Line {
+// The figures for one day, or for all of them.
+pub data Tally {
   measured: Int = 0,
   estimated: Int = 0,
   unbooked: Int = 0,
@@ -21,14 +22,14 @@ pub data Line {
   unbooked_volume: Liters = 0,
 }
 
-pub fn Line.booked_mass(self) -> Kilograms {
+pub fn Tally.booked_mass(self) -> Kilograms {
   claim result == @measured_mass + @estimated_mass
 
   @measured_mass + @estimated_mass
 }
 
-// `days` has a line for `first_day`, and for each day after it up to the last.
-pub type Ledger { pub readonly first_day: Day, pub readonly days: List<Line> }
+// `days` has a tally for `first_day`, and for each day after it up to the last.
+pub type Ledger { pub readonly first_day: Day, pub readonly days: List<Tally> }
 
 pub fn ledger_for(
   lookup: Lookup,
@@ -55,11 +56,11 @@ fn Ledger.new(calendar: Calendar, bookings: [Booking], repeats: [Reading]) -> Le
     0 <= calendar.day(booking.reading.time) - result.first_day < result.days.size
   }
 
-  // Each line is made from its own day's bookings and repeats.
-  claim every offset, line in result.days {
+  // Each tally is made from its own day's bookings and repeats.
+  claim every offset, tally in result.days {
     day = result.first_day + offset
-    line == Line {
-      ..line_for(calendar, bookings.filter(booking => calendar.day(booking.reading.time) == day)),
+    tally == Tally {
+      ..tally_for(calendar, bookings.filter(booking => calendar.day(booking.reading.time) == day)),
       repeats: repeats.count(reading => calendar.day(reading.time) == day),
     }
   }
@@ -67,15 +68,15 @@ fn Ledger.new(calendar: Calendar, bookings: [Booking], repeats: [Reading]) -> Le
   // No day's sums overflowed, which a proof that compares two ledgers has to know.
   claim every offset in 0..result.days.size {
     day = result.first_day + offset
-    line_for(
+    tally_for(
       calendar,
       bookings.filter(booking => calendar.day(booking.reading.time) == day),
     ) returns _
   }
 
   // Each booking is counted once, on its own day.
-  claim every offset, line in result.days {
-    line.measured + line.estimated + line.unbooked
+  claim every offset, tally in result.days {
+    tally.measured + tally.estimated + tally.unbooked
       == bookings.count(booking => calendar.day(booking.reading.time) == result.first_day + offset)
   }
 
@@ -87,8 +88,8 @@ fn Ledger.new(calendar: Calendar, bookings: [Booking], repeats: [Reading]) -> Le
   repeats_by_day = repeats.group_by(reading => calendar.day(reading.time))
   days = List.filled_by(last_day - first_day + 1, offset => {
     day = first_day + offset
-    Line {
-      ..line_for(calendar, bookings_by_day.get(day) else []),
+    Tally {
+      ..tally_for(calendar, bookings_by_day.get(day) else []),
       repeats: repeats_by_day.get(day)?.size else 0,
     }
   })
@@ -96,7 +97,7 @@ fn Ledger.new(calendar: Calendar, bookings: [Booking], repeats: [Reading]) -> Le
   Ledger { first_day, days }
 }
 
-pub fn Ledger.total(self) -> Line {
+pub fn Ledger.total(self) -> Tally {
   claim result.measured == @days.sum(day => day.measured)
   claim result.estimated == @days.sum(day => day.estimated)
   claim result.unbooked == @days.sum(day => day.unbooked)
@@ -110,7 +111,7 @@ pub fn Ledger.total(self) -> Line {
   // The booked tonnes add up down their column, as well as across the total.
   claim result.booked_mass() == @days.sum(day => day.measured_mass + day.estimated_mass)
 
-  Line {
+  Tally {
     measured: @days.sum(day => day.measured),
     estimated: @days.sum(day => day.estimated),
     unbooked: @days.sum(day => day.unbooked),
@@ -123,7 +124,7 @@ pub fn Ledger.total(self) -> Line {
   }
 }
 
-fn line_for(calendar: Calendar, bookings: [Booking]) -> Line {
+fn tally_for(calendar: Calendar, bookings: [Booking]) -> Tally {
   claim result.measured == bookings.count(booking => booking.status is :measured(_, _))
   claim result.estimated == bookings.count(booking => booking.status is :estimated(_, _))
   claim result.unbooked == bookings.count(booking => booking.status is :unbooked)
@@ -153,7 +154,7 @@ fn line_for(calendar: Calendar, bookings: [Booking]) -> Line {
   measured = bookings.filter(booking => booking.status is :measured(_, _))
   estimated = bookings.filter(booking => booking.status is :estimated(_, _))
   unbooked = bookings.filter(booking => booking.status is :unbooked)
-  Line {
+  Tally {
     measured: measured.size,
     estimated: estimated.size,
     unbooked: unbooked.size,

@@ -13,7 +13,7 @@ fn at_hour(hours: Int, status: Status, volume: Volume = 1) -> Booking {
   Booking { reading: reading_at(hours * hour, 5500, volume), status }
 }
 
-test "every day has a line, and a reading of any kind fills its slot" {
+test "every day has a tally, and a reading of any kind fills its slot" {
   bookings = [
     at_hour(-24, measured),
     at_hour(-19, :measured(800, :mixed_cell)),
@@ -23,7 +23,7 @@ test "every day has a line, and a reading of any kind fills its slot" {
   ledger = Ledger(quarters, bookings, [bookings[3].reading, bookings[3].reading])
   expect ledger.first_day == -1
   expect ledger.days == [
-    Line {
+    Tally {
       measured: 2,
       estimated: 1,
       cautioned: 1,
@@ -31,11 +31,11 @@ test "every day has a line, and a reading of any kind fills its slot" {
       measured_mass: 900,
       estimated_mass: 300,
     },
-    Line { missing: 4 },
-    Line { unbooked: 1, repeats: 2, missing: 3, unbooked_volume: 2500 },
+    Tally { missing: 4 },
+    Tally { unbooked: 1, repeats: 2, missing: 3, unbooked_volume: 2500 },
   ]
   expect ledger.total()
-    == Line { ..ledger.days[0], unbooked: 1, repeats: 2, missing: 9, unbooked_volume: 2500 }
+    == Tally { ..ledger.days[0], unbooked: 1, repeats: 2, missing: 9, unbooked_volume: 2500 }
 }
 
 test "a day's masses are rounded once, halves up, and the sums are of the rounded figures" {
@@ -61,5 +61,5 @@ test "the largest volumes add up exactly" {
 
 test "with no readings there are no days" {
   ledger = Ledger(quarters, [], [])
-  expect ledger.days.is_empty() and ledger.total() == Line {}
+  expect ledger.days.is_empty() and ledger.total() == Tally {}
 }

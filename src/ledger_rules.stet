@@ -22,22 +22,22 @@ pub proof fn every_row_is_counted_once(
       booking => calendar.day(booking.reading.time),
       ledger.first_day,
       ledger.days,
-      line => line.measured + line.estimated + line.unbooked,
+      tally => tally.measured + tally.estimated + tally.unbooked,
     )
     days_add_up(
       series.repeats,
       reading => calendar.day(reading.time),
       ledger.first_day,
       ledger.days,
-      line => line.repeats,
+      tally => tally.repeats,
     )
-    prove ledger.days.sum(line => line.measured + line.estimated + line.unbooked)
+    prove ledger.days.sum(tally => tally.measured + tally.estimated + tally.unbooked)
       == series.readings.size
     prove every repeat in series.repeats {
       0 <= calendar.day(repeat.time) - ledger.first_day < ledger.days.size
     }
 
-    prove ledger.days.sum(line => line.measured + line.estimated + line.unbooked)
+    prove ledger.days.sum(tally => tally.measured + tally.estimated + tally.unbooked)
       == ledger.total().measured + ledger.total().estimated + ledger.total().unbooked
   }
 }
@@ -79,8 +79,8 @@ pub proof fn repeating_changes_only_repeats(
     other = ledger_for(lookup, second, reach, method, calendar)
     one.first_day == other.first_day
       and one.days.size == other.days.size
-      and every offset, line in one.days {
-        other.days[offset] == Line { ..line, repeats: other.days[offset].repeats }
+      and every offset, tally in one.days {
+        other.days[offset] == Tally { ..tally, repeats: other.days[offset].repeats }
       }
   }
 
@@ -110,7 +110,7 @@ pub proof fn method_changes_only_estimated_mass(
   claim if ledger_for(lookup, series, reach, :lighter, calendar) returns one
       and ledger_for(lookup, series, reach, :line, calendar) returns other {
     differ_only_in_estimated_mass(one, other)
-      and other.total() == Line { ..one.total(), estimated_mass: other.total().estimated_mass }
+      and other.total() == Tally { ..one.total(), estimated_mass: other.total().estimated_mass }
   }
 
   if ledger_for(lookup, series, reach, :lighter, calendar) returns one
@@ -126,8 +126,8 @@ pub proof fn method_changes_only_estimated_mass(
 pub spec fn differ_only_in_estimated_mass(one: Ledger, other: Ledger) -> Bool {
   one.first_day == other.first_day
     and one.days.size == other.days.size
-    and every offset, line in one.days {
-      other.days[offset] == Line { ..line, estimated_mass: other.days[offset].estimated_mass }
+    and every offset, tally in one.days {
+      other.days[offset] == Tally { ..tally, estimated_mass: other.days[offset].estimated_mass }
     }
 }
 
@@ -157,23 +157,23 @@ proof fn estimates_change_only_their_mass(
   }
 
   if Ledger(calendar, a, repeats) returns one and Ledger(calendar, b, repeats) returns other {
-    prove every offset, line in one.days {
-      other.days[offset] == Line { ..line, estimated_mass: other.days[offset].estimated_mass }
+    prove every offset, tally in one.days {
+      other.days[offset] == Tally { ..tally, estimated_mass: other.days[offset].estimated_mass }
     } by {
       day = one.first_day + offset
       of_a = a.filter(booking => calendar.day(booking.reading.time) == day)
       of_b = b.filter(booking => calendar.day(booking.reading.time) == day)
       days_differ_only_in_estimates(calendar, a, b, day)
-      lines_are_alike(calendar, of_a, of_b)
+      tallies_are_alike(calendar, of_a, of_b)
     }
   }
 }
 
-proof fn lines_are_alike(calendar: Calendar, a: [Booking], b: [Booking]) {
+proof fn tallies_are_alike(calendar: Calendar, a: [Booking], b: [Booking]) {
   require differ_only_in_estimates(a, b)
 
-  claim line_for(calendar, b)
-    == Line { ..line_for(calendar, a), estimated_mass: line_for(calendar, b).estimated_mass }
+  claim tally_for(calendar, b)
+    == Tally { ..tally_for(calendar, a), estimated_mass: tally_for(calendar, b).estimated_mass }
 
   prove every slot: Int {
     a.any(booking => calendar.slot(booking.reading.time) == slot)
@@ -181,12 +181,12 @@ proof fn lines_are_alike(calendar: Calendar, a: [Booking], b: [Booking]) {
   }
 
   prove empty_slots(calendar, a) == empty_slots(calendar, b)
-  prove line_for(calendar, a).measured == line_for(calendar, b).measured
-  prove line_for(calendar, a).estimated == line_for(calendar, b).estimated
-  prove line_for(calendar, a).unbooked == line_for(calendar, b).unbooked
-  prove line_for(calendar, a).cautioned == line_for(calendar, b).cautioned
-  prove line_for(calendar, a).unbooked_volume == line_for(calendar, b).unbooked_volume
-  prove line_for(calendar, a).measured_mass == line_for(calendar, b).measured_mass
+  prove tally_for(calendar, a).measured == tally_for(calendar, b).measured
+  prove tally_for(calendar, a).estimated == tally_for(calendar, b).estimated
+  prove tally_for(calendar, a).unbooked == tally_for(calendar, b).unbooked
+  prove tally_for(calendar, a).cautioned == tally_for(calendar, b).cautioned
+  prove tally_for(calendar, a).unbooked_volume == tally_for(calendar, b).unbooked_volume
+  prove tally_for(calendar, a).measured_mass == tally_for(calendar, b).measured_mass
 }
 
 proof fn days_differ_only_in_estimates(calendar: Calendar, a: [Booking], b: [Booking], day: Day) {
@@ -206,11 +206,11 @@ proof fn days_add_up<T: Exact>(
   items: [T],
   day_of: fn(T) -> Int,
   first_day: Int,
-  days: [Line],
-  figure: fn(Line) -> Int,
+  days: [Tally],
+  figure: fn(Tally) -> Int,
 ) {
-  require every offset, line in days {
-    figure(line) == items.count(item => day_of(item) == first_day + offset)
+  require every offset, tally in days {
+    figure(tally) == items.count(item => day_of(item) == first_day + offset)
   }
 
   claim days.sum(figure) == items.count(item => first_day <= day_of(item) < first_day + days.size)
