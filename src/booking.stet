@@ -5,7 +5,7 @@ import time { Timestamp }
 import ./boundary { critical_density }
 import ./lookup { Caution, Lookup, suits }
 import ./reading { Reading }
-import ./series { Series, are_a_second_apart }
+import ./series { Series, are_a_second_apart, are_in_time_order }
 import ./units { Density, Milligrams, Thousandths, mass }
 
 // How far a source may be from the reading that it's used for, in minutes.
@@ -70,7 +70,7 @@ fn find_sources(lookup: Lookup, series: Series) -> List<Source> {
     }
   }
 
-  claim are_in_order(result)
+  claim are_in_time_order(result.map(source => source.reading))
 
   // Each is on one side of 467.6 kg/m³, which is that of its phase and of the entries it draws on.
   claim every source in result { source.density != 467.6 }
@@ -104,7 +104,7 @@ fn status_of(
 ) -> Status {
   claim match lookup.convert(reading.point()) {
     :converted(_, density, caution) => result == :measured(density, caution)
-    :uncertain(_) => if are_in_order(sources)
+    :uncertain(_) => if are_in_time_order(sources.map(source => source.reading))
         and every source in sources { source.reading.nanoseconds() != reading.nanoseconds() } {
       follows_its_neighbors(sources, Booking { reading, status: result }, reach, method)
     }
@@ -120,12 +120,13 @@ fn status_of(
 
 // A binary search keeps a long run of uncertain readings cheap.
 fn estimate(sources: [Source], reading: Reading, reach: Reach, method: Method) -> Status {
-  claim if are_in_order(sources)
+  claim if are_in_time_order(sources.map(source => source.reading))
       and every source in sources { source.reading.nanoseconds() != reading.nanoseconds() } {
     follows_its_neighbors(sources, Booking { reading, status: result }, reach, method)
   }
 
-  claim if are_in_order(sources) and every source in sources { source.density != 467.6 } {
+  claim if are_in_time_order(sources.map(source => source.reading))
+      and every source in sources { source.density != 467.6 } {
     keeps_to_one_side(sources, result)
   }
 

@@ -119,14 +119,6 @@ spec fn is_within(minutes: Int, earlier: Reading, later: Reading) -> Bool {
   later.nanoseconds() - earlier.nanoseconds() <= minutes * 60 * 1_000_000_000
 }
 
-spec fn are_in_order(sources: [Source]) -> Bool {
-  every j in 0..sources.size {
-    every i in 0..j {
-      sources[i].reading.nanoseconds() < sources[j].reading.nanoseconds()
-    }
-  }
-}
-
 spec fn keeps_to_one_side(sources: [Source], status: Status) -> Bool {
   every source in sources {
     if status is :estimated(density, times) and times.has(source.reading.time) {

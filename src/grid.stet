@@ -20,10 +20,10 @@ pub type Grid {
     every i in 1..pressures.size { pressures[i - 1] < pressures[i] },
     every i in 1..temperatures.size { temperatures[i - 1] < temperatures[i] },
     rows.size == pressures.size and every row in rows { row.size == temperatures.size }
-  claim is_in_order(@rows, @temperatures.size)
+  claim are_densities_in_order(@rows, @temperatures.size)
 
 // Density never falls with pressure, or rises with temperature.
-pub spec fn is_in_order(rows: [List<Density>], columns: Int) -> Bool {
+pub spec fn are_densities_in_order(rows: [List<Density>], columns: Int) -> Bool {
   every row in 0..rows.size {
     every column in 0..columns {
       (row == 0 or rows[row - 1][column] <= rows[row][column])
@@ -108,7 +108,7 @@ fn check_order(
 ) {
   require rows.size == pressures.size and every row in rows { row.size == temperatures.size }
 
-  claim succeeds == is_in_order(rows, temperatures.size)
+  claim succeeds == are_densities_in_order(rows, temperatures.size)
 
   for row, pressure in pressures {
     for column, temperature in temperatures {

@@ -6,7 +6,7 @@ import ./booking { Booking, Method, Reach, book }
 import ./calendar { Calendar, Day }
 import ./lookup { Lookup }
 import ./reading { Reading }
-import ./series { FileRow, Series, is_in_order }
+import ./series { FileRow, Series, are_in_time_order }
 import ./units { Kilograms, Liters, Milligrams }
 
 // The figures for one day, or for all of them.
@@ -42,7 +42,7 @@ pub fn ledger_for(
 }
 
 fn Ledger.new(calendar: Calendar, bookings: [Booking], repeats: [Reading]) -> Ledger {
-  proved require is_in_order(bookings.map(booking => booking.reading))
+  proved require are_in_time_order(bookings.map(booking => booking.reading))
 
   // The days run from the earliest reading's to the latest's.
   claim result.days.is_empty() == bookings.is_empty()

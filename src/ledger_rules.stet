@@ -149,8 +149,8 @@ proof fn estimates_change_only_their_mass(
   repeats: [Reading],
 ) {
   require differ_only_in_estimates(a, b)
-  require is_in_order(a.map(booking => booking.reading))
-    and is_in_order(b.map(booking => booking.reading))
+  require are_in_time_order(a.map(booking => booking.reading))
+    and are_in_time_order(b.map(booking => booking.reading))
 
   claim if Ledger(calendar, a, repeats) returns one and Ledger(calendar, b, repeats) returns other {
     differ_only_in_estimated_mass(one, other)

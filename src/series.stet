@@ -7,17 +7,17 @@ const least_gap = 1_000_000_000  // nanoseconds
 pub data FileRow { line: Int, reading: Reading }
 
 pub type Series { pub readonly readings: List<Reading>, pub readonly repeats: List<Reading> }
-  claim is_in_order(@readings)
   claim are_a_second_apart(@readings)
   claim every repeat in @repeats { @readings.has(repeat) }
 
 // No two share a moment, either.
-pub spec fn is_in_order(readings: [Reading]) -> Bool {
+pub spec fn are_in_time_order(readings: [Reading]) -> Bool {
   every j in 0..readings.size {
     every i in 0..j { readings[i].nanoseconds() < readings[j].nanoseconds() }
   }
 }
 
+// They're in time order too, with at least a second from each to the next.
 pub spec fn are_a_second_apart(readings: [Reading]) -> Bool {
   every j in 0..readings.size {
     every i in 0..j {
