@@ -36,6 +36,21 @@ pub proof fn estimate_keeps_to_its_sources(
   claim if booking.status is :estimated(_, :both(_, _)) {
     not draw_on_liquid_and_gas(lookup, before, after)
   }
+
+  // Each rule follows from the method. Saying so first keeps the search short.
+  if booking.status is :estimated(density, _) {
+    prove follows_the_method(before, booking, after, method)
+    rounding_stays_between(density, before, booking.reading, after)
+  }
+}
+
+// This is only a step toward the proof above.
+proof fn rounding_stays_between(density: Density, before: Source, reading: Reading, after: Source) {
+  require before.reading.nanoseconds() < reading.nanoseconds() < after.reading.nanoseconds()
+
+  claim if is_nearest_to_line(density, before, reading, after) {
+    min(before.density, after.density) <= density <= max(before.density, after.density)
+  }
 }
 
 spec fn draw_on_liquid_and_gas(lookup: Lookup, a: Source, b: Source) -> Bool {

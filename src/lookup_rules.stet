@@ -81,6 +81,9 @@ pub spec fn Lookup.draws_on(self, point: Point, phase: Phase) -> Bool {
       and phase is :liquid | :gas
       and @boundary.phase(point) == phase {
     result
+  } by {
+    // One of the cell's entries is of the reading's phase, and has some weight.
+    if @convert(point) is :converted(cell, _, _) { has_a_like_corner(self, cell, point) }
   }
 
   claim if result and @convert(point) is :converted(_, density, none) { suits(density, phase) }

@@ -1,4 +1,4 @@
-// Steps that the claims in lookup.stet are proved by. They promise nothing themselves, and may be
+// Steps that the lookup's claims are proved by. They promise nothing themselves, and may be
 // changed or dropped so long as those claims still pass.
 part of lookup
 
