@@ -5,14 +5,11 @@ The files in sample/ were worked out by the same equations. They're for demonstr
 """
 import csv
 import math
-import os
 import random
-import subprocess
-from pathlib import Path
 
 from model import Model
+from program import SAMPLE, run
 
-SAMPLE = Path(__file__).resolve().parent.parent / "sample"
 CRITICAL_KELVIN, CRITICAL_KPA, CRITICAL_DENSITY = 304.1282, 7377.3, 467.6
 GAS_CONSTANT = 0.1889241  # kJ/(kg K)
 
@@ -64,7 +61,7 @@ def closest(coldest, hottest):
     """The errors are largest where converted readings come closest to the curve. So for every
     temperature, this gives those just clear of the tolerances, and any cell's edge that's nearer.
     """
-    model = Model(SAMPLE / "table.csv", SAMPLE / "boundary.csv")
+    model = Model(*SAMPLE)
     dp, dt = model.tolerance
     for t in range(round(coldest * 100), round(hottest * 100) + 1):
         below = math.ceil(model.boiling(t - dt) - dp) - 1
@@ -80,9 +77,7 @@ def worst_errors(points):
     for kpa, celsius in points:
         readings += f"2027-01-01T00:00:00Z,{kpa:.1f},{celsius:.2f},1\n"
 
-    command = [os.environ["PROGRAM"], "convert", SAMPLE / "table.csv", SAMPLE / "boundary.csv", "-"]
-    output = subprocess.run(command, input=readings, text=True, stdout=subprocess.PIPE, check=True)
-    rows = list(csv.DictReader(output.stdout.splitlines()))
+    rows = list(csv.DictReader(run("convert", *SAMPLE, "-", input=readings).splitlines()))
     assert len(rows) == len(points)
 
     worst = {"liquid": 0, "gas": 0}

@@ -4,7 +4,6 @@
 The times crowd around the edges of days, slots and the reach, and are written in several zones.
 Rows that are less than a second apart have to be refused, and are then dropped to book the rest.
 """
-import os
 import random
 import re
 import subprocess
@@ -15,10 +14,9 @@ from book_model import (
     COUNTS, MINUTE, SECOND, book, check_lines, crowded_lines, parse_time, time_text,
 )
 from model import Model, thousandths
+from program import FILES, PROGRAM, SAMPLE, run
 
-SAMPLE = Path(__file__).resolve().parent.parent / "sample"
-FILES = [SAMPLE / "table.csv", SAMPLE / "boundary.csv", "readings.csv"]
-MODEL = Model(*FILES[:2])
+MODEL = Model(*SAMPLE)
 
 # Two liquids and a gas, two uncertain readings, one with each caution, and a vent. Then
 # three supercritical readings, one dense and two light.
@@ -29,7 +27,7 @@ POINTS = [
 LITERS = [0, 1, 625, 15_499, 2**63 - 1]
 ZONES = ["Z", "-05:00", "+01:00", "+05:45", "-00:30", "+23:59", "-23:59"]
 STARTS = ["1969-12-31T12:00:00Z", "2028-02-28T23:00:00Z", "2026-12-31T10:00:00Z"]
-COMMAND = [os.environ["PROGRAM"], "book", *FILES, "--max-volume", thousandths(max(LITERS))]
+BOOK = ["book", *FILES, "--max-volume", thousandths(max(LITERS))]
 
 
 def make_rows(rng):
@@ -47,12 +45,8 @@ def make_rows(rng):
     return rows
 
 
-def run(*options):
-    return subprocess.check_output([*COMMAND, *options], text=True)
-
-
 def check_refused(pairs):
-    result = subprocess.run(COMMAND, capture_output=True, text=True)
+    result = subprocess.run([PROGRAM, *BOOK], capture_output=True, text=True)
     named = re.search(r"lines (\d+) and (\d+) are less than a second apart", result.stderr)
     assert result.returncode == 1 and result.stdout == "" and named, result
     assert (int(named[1]), int(named[2])) in pairs, result
@@ -76,10 +70,10 @@ for seed in range(150):
     ledger, estimates = book(MODEL, "readings.csv", day_start, interval, reach)
     line_ledger, line_estimates = book(MODEL, "readings.csv", day_start, interval, reach, "line")
     try:
-        check_lines(run(*options), ledger)
-        check_lines(run(*options, "--estimates"), estimates)
-        check_lines(run(*options, "--method", "line"), line_ledger)
-        check_lines(run(*options, "--method", "line", "--estimates"), line_estimates)
+        check_lines(run(*BOOK, *options), ledger)
+        check_lines(run(*BOOK, *options, "--estimates"), estimates)
+        check_lines(run(*BOOK, *options, "--method", "line"), line_ledger)
+        check_lines(run(*BOOK, *options, "--method", "line", "--estimates"), line_estimates)
     except AssertionError as error:
         raise SystemExit(f"seed {seed}: {error}")
 

@@ -4,15 +4,14 @@
 The tables are uneven and shuffled, and so fine that the curve often hits an entry or a reading.
 The readings are out of order, repeated, and on both sides of midnight in several time zones.
 """
-import os
 import random
-import subprocess
 from collections import Counter
 from decimal import Decimal
 from itertools import accumulate
 from pathlib import Path
 
 from model import Model, boiling_pressure, check_report
+from program import run
 
 TIMES = [
     "1969-12-31T23:59:59.999Z", "1970-01-01T00:00:00Z", "2028-02-28T23:30:00-01:00",
@@ -85,12 +84,12 @@ for seed in range(150):
     rng = random.Random(seed)
     write_files(rng)
     tolerance = rng.randint(0, 2), rng.randint(0, 2)
-    report = subprocess.check_output([
-        os.environ["PROGRAM"], "compare", "table.csv", "curve.csv", "readings.csv",
+    report = run(
+        "compare", "table.csv", "curve.csv", "readings.csv",
         "--pressure-tolerance", decimal(tolerance[0], 1),
         "--temperature-tolerance", decimal(tolerance[1], 2),
         "--max-volume", decimal(max(LITERS), 3),
-    ], encoding="utf-8")
+    )
     expected = Model("table.csv", "curve.csv", tolerance).report("readings.csv")
     try:
         check_report(report, expected)

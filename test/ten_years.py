@@ -1,27 +1,19 @@
 #!/usr/bin/env python3
 """Runs ten years of made-up readings, and checks compare's report against a model and convert."""
 import csv
-import os
-import subprocess
 from collections import Counter
 from decimal import ROUND_HALF_UP, Decimal
 from pathlib import Path
 
 from model import Model, check_report
+from program import FILES, SAMPLE, run
 
-SAMPLE = Path(__file__).resolve().parent.parent / "sample"
-FILES = [SAMPLE / "table.csv", SAMPLE / "boundary.csv", "readings.csv"]
 DAYS = 3650
-
-
-def run(*arguments):
-    return subprocess.check_output([os.environ["PROGRAM"], *arguments], encoding="utf-8")
-
 
 Path("readings.csv").write_text(run("sample", "--days", str(DAYS)))
 
 report = run("compare", *FILES)
-check_report(report, Model(*FILES[:2]).report("readings.csv"))
+check_report(report, Model(*SAMPLE).report("readings.csv"))
 
 counts, kilograms = Counter(), Counter()
 for row in csv.DictReader(run("convert", *FILES).splitlines()):
