@@ -43,10 +43,8 @@ def read_readings(model, path):
     copies = Counter((parse_time(time), *figures) for time, *figures in rows)
     readings = []
     for (time, p, t, liters), count in sorted(copies.items()):
-        _, per_liter = model.book(p, t, 1)
-        status = next(name for name in ("converted", "uncertain", "outside") if name in per_liter)
-        density, is_cautioned = per_liter.get("new"), "cautioned" in per_liter
-        readings.append(Reading(time, liters, status, density, is_cautioned, count - 1))
+        status, _, density, caution = model.convert(p, t)
+        readings.append(Reading(time, liters, status, density, caution is not None, count - 1))
     return readings
 
 

@@ -4,13 +4,15 @@ It works in the program's whole units: 0.1 kPa, 0.01 °C, 0.001 kg/m³, liters a
 """
 import csv
 from bisect import bisect_right
-from collections import Counter, defaultdict
+from collections import Counter, defaultdict, namedtuple
 from datetime import datetime, timezone
 from decimal import Decimal
 from fractions import Fraction
 from functools import cache
 
 PLACES = {"pressure_kpa": 1, "temperature_c": 2, "density_kg_m3": 3, "volume_m3": 3}
+
+Outcome = namedtuple("Outcome", "status cell density caution", defaults=[None] * 3)
 
 
 def read(path, *columns):
@@ -71,28 +73,41 @@ class Model:
         scaled = sum(weight * self.densities[corner] for weight, corner in zip(weights, corners))
         return half_up(scaled, sum(weights))
 
-    def book(self, p, t, liters):
-        """Returns the reading's cell, or None, and the amounts that it adds."""
+    def convert(self, p, t):
+        """Returns what the new lookup makes of a point."""
         row, column = interval(self.pressures, p), interval(self.temperatures, t)
         if not row or not column:
-            return None, {"outside": 1, "outside liters": liters}
+            return Outcome("outside")
 
-        cell, corners = row + column, [(cp, ct) for cp in row for ct in column]
-        old = new = self.mean(cell, corners, p, t)
+        cell = row + column
+        corners, caution = corners_of(cell), None
         entries = [self.densities[corner] for corner in corners]
         dp, dt = self.tolerance
         is_near = self.may_meet(p - dp, p + dp, t - dt, t + dt)
-        cautioned = {}
         if self.is_touched(cell):
             phase = self.phase(p, t)
             if phase == "supercritical" or is_near:
-                return cell, {
-                    "uncertain": 1, "uncertain liters": liters, "uncertain old": liters * old,
-                    "low": liters * min(entries), "high": liters * max(entries),
-                }
-            new = self.mean(cell, [c for c in corners if self.phase(*c) == phase], p, t)
+                return Outcome("uncertain", cell)
+            corners = [corner for corner in corners if self.phase(*corner) == phase]
         elif is_near or min(entries) <= 467_600 <= max(entries):
-            cautioned = {"near_curve" if is_near else "mixed_cell": 1, "cautioned": liters * old}
+            caution = "near_curve" if is_near else "mixed_cell"
+        return Outcome("converted", cell, self.mean(cell, corners, p, t), caution)
+
+    def amounts(self, p, t, liters):
+        """Returns the reading's cell, or None, and the amounts that it adds to the report."""
+        status, cell, new, caution = self.convert(p, t)
+        if status == "outside":
+            return None, {"outside": 1, "outside liters": liters}
+
+        corners = corners_of(cell)
+        old = self.mean(cell, corners, p, t)
+        if status == "uncertain":
+            entries = [self.densities[corner] for corner in corners]
+            return cell, {
+                "uncertain": 1, "uncertain liters": liters, "uncertain old": liters * old,
+                "low": liters * min(entries), "high": liters * max(entries),
+            }
+        cautioned = {caution: 1, "cautioned": liters * old} if caution else {}
         return cell, {"converted": 1, "old": liters * old, "new": liters * new, **cautioned}
 
     def report(self, readings):
@@ -100,7 +115,7 @@ class Model:
         days, cells, total = defaultdict(Counter), defaultdict(Counter), Counter()
         columns = "time", "pressure_kpa", "temperature_c", "volume_m3"
         for time, p, t, liters in read(readings, *columns):
-            cell, amounts = self.book(p, t, liters)
+            cell, amounts = self.amounts(p, t, liters)
             moment = datetime.fromisoformat(time.replace("Z", "+00:00"))
             day = days[moment.astimezone(timezone.utc).date()]
             for name, amount in amounts.items():
@@ -136,6 +151,10 @@ class Model:
             marks = [labels.get(cell, "/" if self.is_touched(cell) else ".") for cell in cells]
             lines.append([span(row, 1)] + marks)
         return lines
+
+
+def corners_of(cell):
+    return [(p, t) for p in cell[:2] for t in cell[2:]]
 
 
 def boiling_pressure(curve, t):
