@@ -19,18 +19,18 @@
 - Past an end of the curve, a reading is marked if any rising boundary could be within its tolerances, even where a longer curve would show it to be clear.
 - Being supercritical isn't enough for `near_curve`. For `mixed_cell`, the entries' weights and phases don't matter.
 - `compare` prints its table of cautions even if there are none.
-- For `convert` and `compare`, two rows with the same time are two readings, since they may come from two meters.
+- For `convert` and `compare`, rows with one time and different figures are separate readings, since they may come from two meters.
 - A negative volume is refused.
 - `--max-volume` is written as the volume column is, so it may have spaces around it or a negative exponent, but `1e3` is refused.
-- The curve runs straight between its points, and has to rise. Unless it spans the table, it has to reach 30.9 °C, and it may stop there, just short of the real critical point. Its last point is taken as the critical point: anything hotter is gas below that pressure, and supercritical otherwise.
-- The curve touches a cell even if it only meets an edge or a corner. An entry exactly on the curve is never used.
+- The curve has to rise. Its last point is taken as the critical point, so anything hotter is gas below that pressure, and supercritical otherwise.
+- An entry exactly on the curve is never used.
 - A reading on the line between two cells belongs to the higher or hotter one. The table's own edges are inside it.
 - A table or a curve may run from 0 to 1,000,000 kPa and from -273.15 to 1000 °C, with densities up to 2000 kg/m³, so that the C code can't overflow. A reading beyond those, such as a failed gauge's -9999, is just outside the table.
 - A row that can't be read, or has too many decimal places, stops the run. `compare` and `book` then print nothing, and `convert` has printed only the rows before it.
 - A lone CR is a line break, and is refused even in a quoted cell.
 - The files are UTF-8, even in their extra columns. The last row needs no line ending, so a file that's cut off inside its last figure isn't noticed.
-- Rows may come in any order, and extra columns are ignored, even if they share a name. A column that's needed may appear only once.
-- A reading's whole volume goes to the day of its time. `compare`'s days are in UTC, and one with no readings has no row.
+- The rows of all three files may come in any order, and extra columns are ignored, even if they share a name. A column that's needed may appear only once.
+- A reading's whole volume goes to the day of its time. In `compare`, a day with no readings has no row.
 - Times are kept to the nanosecond, and further digits are dropped. A leap second counts as the second after it, so for `book` the two are one moment.
 - Densities are rounded to 0.001 kg/m³, halves up. `compare` adds masses exactly and rounds them only to print them, so one of its columns may not quite add up to its total.
 - `--day-start` is `HH:MM` and then `Z`, `+HH:MM` or `-HH:MM`, each up to 23:59. If it moves a day outside the years 0 to 9999, the year has a sign and six digits, as in `+010000-01-01`.
