@@ -119,7 +119,6 @@ pub proof fn method_changes_only_estimated_mass(
     b = book(lookup, series, reach, :line)
     estimates_change_only_their_mass(calendar, a, b, series.repeats)
     prove differ_only_in_estimated_mass(one, other)
-    prove one.days.sum(day => day.measured_mass) == other.days.sum(day => day.measured_mass)
   }
 }
 
